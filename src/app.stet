@@ -1,13 +1,23 @@
 // The state of the whole game, and what the player can do to it. It knows nothing of the screen.
-import ./bubble { Bubble, Side }
+import ./bubble { Side }
+import ./carpenter { Temper }
+import ./job { Job }
 
 pub type App {
-  pub readonly bubble: Bubble,
-  stroke: Side? = none,  // the latest key since the last tick
+  pub readonly job: Job,
+  pub readonly is_running: Bool = false,  // A job waits for the first stroke.
+  stroke: Side? = none,                   // the latest key since the last tick
 }
 
-pub fn App.new() -> App { App { bubble: Bubble.new() } }
+pub fn App.new() -> App {
+  App { job: Job.new(Temper { lag: 12, eagerness: 30, tolerance: 350, patience: 60 }) }
+}
 
-pub fn App.swim(edit self, side: Side) { @stroke = side }
+pub fn App.swim(edit self, side: Side) {
+  @stroke = side
+  @is_running = true
+}
 
-pub fn App.tick(edit self) { @bubble = @bubble.after(0, @stroke.take()) }
+pub fn App.tick(edit self) {
+  if @is_running { @job.tick(@stroke.take()) }
+}

@@ -7,6 +7,8 @@ pub const center_band = 150
 // Each surprise adds this to the number of centered ticks that he waits for.
 const ticks_per_surprise = 10
 
+const alarm_ticks = 25
+
 type Trait = Int where 1 <= it <= 1000
 
 pub data Temper {
@@ -21,6 +23,7 @@ pub type Carpenter {
   pub readonly expected: Int = 0,  // where he thinks the bubble will be next
   pub readonly caution: Size = 0,  // how many times he has been surprised
   pub readonly streak: Size = 0,   // how many centered ticks in a row he has just seen
+  pub readonly alarm: Size = 0,    // how many more ticks his last surprise shows on his face
   recent: List<Reading> = [],      // from the reading that he's acting on to the latest
   pub readonly seen: ProofOnly<List<Reading>> = proof_only([]),
 }
@@ -111,6 +114,7 @@ pub fn Carpenter.after(self, reading: Reading) -> Carpenter {
     expected: if is_surprised { reading } else { drifted },
     caution: if is_surprised { @caution + 1 } else { @caution },
     streak: if is_centered(reading) { @streak + 1 } else { 0 },
+    alarm: if is_surprised { alarm_ticks } else { max(@alarm - 1, 0) },
     recent,
     seen: proof_only(@seen + [reading]),
   }

@@ -11,7 +11,8 @@ pub const shadow = Color.numbered(244)
 pub const brass = Color.numbered(220)
 pub const spirit = Color.numbered(148)
 pub const water = Color.numbered(81)
-pub const alarm = Color.numbered(203)
+pub const skin = Color.numbered(223)
+pub const danger = Color.numbered(203)
 
 pub fn ink(color: Color) -> Style { Style { color, background: wall } }
 

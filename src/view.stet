@@ -24,7 +24,7 @@ fn is_typed(letter: u8) -> Bool {
 fn draw(edit frame: Frame, app: App) {
   var stage = Frame.new((stage_columns, stage_rows))
   paint.clear(edit stage)
-  close_up.draw(edit stage, app.bubble)
+  close_up.draw(edit stage, app.job)
   centered(edit stage, stage_rows - 1, "← → swim   q quit", ink(shadow))
 
   paint.clear(edit frame)

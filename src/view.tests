@@ -44,3 +44,30 @@ test "a burst of keys is one stroke" {
   burst.wait(5)
   expect once.screen() == burst.screen()
 }
+
+test "the job waits for the first stroke" {
+  var player = Player.new()
+  player.wait(100)
+  expect player.screen().contains(" 0/60 centered ticks")
+}
+
+test "the screws go in at the tick that the screen says" {
+  var player = Player.new()
+  player.press(right)
+  player.wait(59)
+  expect player.screen().contains(" 59/60 centered ticks") and not player.app.job.is_fixed()
+  player.wait(1)
+  expect player.screen().contains(" 60/60 centered ticks") and player.app.job.is_fixed()
+  expect player.screen().contains("The bubble never lies!")
+}
+
+test "a dash surprises him, and the screen shows the longer count" {
+  var player = Player.new()
+  for _ in 0..8 {
+    player.press(right)
+    player.wait(1)
+  }
+
+  screen = player.screen()
+  expect screen.contains("Eh?!") and screen.contains("Caution 1") and screen.contains(" 0/70 ")
+}
