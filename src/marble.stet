@@ -1,0 +1,135 @@
+// Marbles, and the room that they roll and fall through. They know the true slope and nothing else.
+import ./bubble { Tilt }
+
+// Distances are counted from the middle of the shelf's top, in these fractions of a screen cell.
+pub const per_column = 40_000
+pub const per_row = 1000
+
+// The shelf and the room reach this many columns either way.
+pub const shelf_reach = 18
+pub const room_reach = 39
+
+// How far below the shelf the cups' rims are.
+pub const rim_depth = 8 * per_row
+
+const gravity = 50
+
+// A marble that's slower than this stops, unless the slope is steeper than its grip.
+const crawl_speed = 2000
+
+// A marble that's at least this fast jumps a knothole.
+const jump_speed = 10_000
+
+// A marble at rest stays there until the slope is steeper than its grip.
+pub table Kind | grip: Int {
+  steel        | 100
+  glass        | 250
+  clay         | 450
+}
+
+// A cup takes any marble, and pays more for its own kind. Its mouth is `reach` columns either way.
+pub data Cup { column: Int, reach: Int, kind: Kind }
+
+// A knothole is three columns wide, and is given by the middle one.
+pub data Room { cups: List<Cup>, knotholes: List<Int> = [] }
+
+pub data Flight { x: Int, speed: Int, depth: Int, sink: Int = 0 }
+
+pub type Place = rolling(x: Int, speed: Int) | falling(Flight) | potted(Cup) | spilled(x: Int)
+
+pub data Marble { kind: Kind, place: Place }
+
+pub fn resting(kind: Kind, column: Int) -> Marble {
+  Marble { kind, place: :rolling(column * per_column, 0) }
+}
+
+// The nearest column.
+pub fn column_of(x: Int) -> Int { (x + per_column / 2).floor_div(per_column) }
+
+// How far the shelf's top is below its middle. A radian is 5,730 hundredths of a degree, and a cell
+// is twice as tall as it's wide.
+pub fn surface_depth(x: Int, tilt: Tilt) -> Int { x * tilt * per_row / (2 * 5730 * per_column) }
+
+pub fn Room.has_knothole(self, column: Int) -> Bool {
+  @knotholes.any(middle => (column - middle).abs() <= 1)
+}
+
+// The marble one tick later.
+pub fn Marble.after(self, tilt: Tilt, room: Room) -> Marble {
+  claim result.kind == @kind
+
+  // Nothing comes back out of a cup or up off the floor.
+  claim if @place is :potted(_) | :spilled(_) { result == self }
+
+  // It gets into a cup only by falling into that cup's mouth.
+  claim if result.place is :potted(cup) and @place is not :potted(_) {
+    @place is :falling(flight)
+      and room.cups.has(cup)
+      and (column_of(flight.x) - cup.column).abs() <= cup.reach
+  }
+
+  // On the shelf, it moves by the speed that the slope gives it.
+  claim if @place is :rolling(x, speed) {
+    match result.place {
+      :rolling(to, now) => now == rolling_speed(speed, tilt, @kind) and to == x + now
+      :falling(flight) =>
+        flight.speed == rolling_speed(speed, tilt, @kind) and flight.x == x + flight.speed
+      else => false
+    }
+  }
+
+  place = match @place {
+    :rolling(x, speed) => roll(x, rolling_speed(speed, tilt, @kind), tilt, room)
+    :falling(flight) => if flight.depth >= rim_depth { land(flight.x, room) } else { fall(flight) }
+    :potted(_) | :spilled(_) => @place
+  }
+
+  Marble { kind: @kind, place }
+}
+
+// Where the marble ends up if the slope stays as it is.
+pub fn Marble.fate(self, tilt: Tilt, room: Room) -> Place {
+  var marble = self
+  while not marble.is_still(tilt, room) { marble = marble.after(tilt, room) }
+  marble.place
+}
+
+pub fn Marble.is_still(self, tilt: Tilt, room: Room) -> Bool { @after(tilt, room) == self }
+
+fn rolling_speed(speed: Int, tilt: Tilt, kind: Kind) -> Int {
+  // From rest, it sets off downhill exactly when the slope beats its grip.
+  claim if speed == 0 {
+    (result > 0) == (tilt > kind.grip) and (result < 0) == (tilt < -kind.grip)
+  }
+
+  // It never gains speed uphill or on the level.
+  claim if tilt <= 0 { result <= max(speed, 0) }
+  claim if tilt >= 0 { result >= min(speed, 0) }
+
+  if speed.abs() < crawl_speed and tilt.abs() <= kind.grip { return 0 }
+  pushed = speed - speed / 64 + tilt
+  pushed.sign() * max(pushed.abs() - kind.grip / 2, 0)
+}
+
+fn roll(from: Int, speed: Int, tilt: Tilt, room: Room) -> Place {
+  x = from + speed
+  column = column_of(x)
+  drops_through = room.has_knothole(column) and speed.abs() < jump_speed
+  if column.abs() > shelf_reach or drops_through {
+    :falling(Flight { x, speed, depth: surface_depth(x, tilt) })
+  } else {
+    :rolling(x, speed)
+  }
+}
+
+fn fall(flight: Flight) -> Place {
+  hits_wall = column_of(flight.x + flight.speed).abs() > room_reach
+  speed = if hits_wall { -flight.speed / 2 } else { flight.speed }
+  sink = flight.sink + gravity
+  :falling(Flight { x: flight.x + speed, speed, depth: min(flight.depth + sink, rim_depth), sink })
+}
+
+fn land(x: Int, room: Room) -> Place {
+  below = room.cups.first_where(cup => (column_of(x) - cup.column).abs() <= cup.reach)
+  if below is some(cup) { :potted(cup) } else { :spilled(x) }
+}

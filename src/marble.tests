@@ -1,0 +1,52 @@
+import ./bubble { max_tilt }
+
+const near_cup = Cup { column: 24, reach: 3, kind: :glass }
+const bare = Room { cups: [] }
+
+fn landing_column(marble: Marble, tilt: Tilt, room: Room) -> Int {
+  :spilled(x) = marble.fate(tilt, room) else panic("it didn't reach the floor")
+  column_of(x)
+}
+
+test "a gentle slope moves steel, and leaves glass and clay" {
+  expect landing_column(resting(:steel, 0), -200, bare) < -shelf_reach
+  expect resting(:glass, 0).is_still(-200, bare) and resting(:clay, 0).is_still(-200, bare)
+}
+
+test "a steeper slope throws a marble further" {
+  marble = resting(:glass, 0)
+  expect landing_column(marble, 300, bare) < landing_column(marble, 800, bare)
+}
+
+test "a cup takes what falls between its rims, and nothing else" {
+  column = each(19..30)
+  flight = Flight { x: column * per_column, speed: 0, depth: 0 }
+  fate = Marble { kind: :clay, place: :falling(flight) }.fate(0, Room { cups: [near_cup] })
+  expect fate == if 21 <= column <= 27 { :potted(near_cup) } else { :spilled(flight.x) }
+}
+
+test "a slow marble drops through a knothole, and a fast one jumps it" {
+  room = Room { cups: [], knotholes: [10] }
+  expect landing_column(resting(:steel, 0), 150, room) < 14
+  expect landing_column(resting(:steel, 0), 600, room) > shelf_reach
+}
+
+test "a marble bounces off the wall" {
+  flight = Flight { x: 38 * per_column, speed: per_column, depth: 0 }
+  expect landing_column(Marble { kind: :steel, place: :falling(flight) }, 0, bare) < 38
+}
+
+test "on any fixed slope, a marble stays in the room and stops within a minute" {
+  kind = each(Kind.all)
+  speed = each(0, crawl_speed, 30_000, 96_000)
+  for tilt in -max_tilt..=max_tilt {
+    var marble = Marble { kind, place: :rolling(-shelf_reach * per_column, speed) }, ticks = 0
+    while ticks < 1200 and not marble.is_still(tilt, bare) {
+      marble = marble.after(tilt, bare)
+      ticks += 1
+    }
+
+    expect ticks < 1200
+    if marble.place is :spilled(x) { expect column_of(x).abs() <= room_reach }
+  }
+}
