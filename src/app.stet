@@ -1,7 +1,7 @@
 // The state of the whole game, and what the player can do to it. It knows nothing of the screen.
 import ./bubble { Side }
-import ./carpenter { Temper }
 import ./job { Job }
+import ./plans
 
 pub type App {
   pub readonly job: Job,
@@ -9,9 +9,7 @@ pub type App {
   stroke: Side? = none,                   // the latest key since the last tick
 }
 
-pub fn App.new() -> App {
-  App { job: Job.new(Temper { lag: 12, eagerness: 30, tolerance: 350, patience: 60 }) }
-}
+pub fn App.new() -> App { App { job: Job.new(plans.all[0]) } }
 
 pub fn App.swim(edit self, side: Side) {
   @stroke = side

@@ -1,15 +1,21 @@
 // One shelf being put up. This is the only place where the carpenter and the true slope meet.
 import ./bubble { Bubble, Side, Tilt, max_tilt }
-import ./carpenter { Carpenter, Temper, centered_run }
+import ./carpenter { Carpenter, centered_run }
+import ./marble { Marble }
+import ./plans { Plan }
 
 pub type Job {
+  pub readonly plan: Plan,
   pub readonly bubble: Bubble,
   pub readonly carpenter: Carpenter,
   pub readonly tilt: Tilt = 0,
+  pub readonly marbles: List<Marble>,
 }
+  // No marble is lost or duplicated.
+  claim @marbles.size == @plan.marbles.size
 
-pub fn Job.new(temper: Temper) -> Job {
-  Job { bubble: Bubble.new(), carpenter: Carpenter.new(temper) }
+pub fn Job.new(plan: Plan) -> Job {
+  Job { plan, bubble: Bubble.new(), carpenter: Carpenter.new(plan.temper), marbles: plan.marbles }
 }
 
 // Whether the screws are in.
@@ -32,6 +38,13 @@ pub fn Job.tick(edit self, stroke: Side?) {
   // Screws hold.
   claim if was.is_fixed() { @is_fixed() and @tilt == was.tilt }
 
+  // Marbles go by the true slope, and one that's in a cup stays in that cup.
+  claim @plan == was.plan
+  claim every i, one in was.marbles { @marbles[i] == one.after(@tilt, @plan.room) }
+  claim every i, one in was.marbles {
+    if one.place is :potted(_, _) { @marbles[i] == one }
+  }
+
   if @is_fixed() {
     @bubble = @bubble.after(@tilt, none)  // There's nobody left to lie to.
   } else {
@@ -39,4 +52,6 @@ pub fn Job.tick(edit self, stroke: Side?) {
     @carpenter = @carpenter.after(@bubble.position)
     @tilt = (@tilt + @carpenter.adjustment()).clamp(-max_tilt, max_tilt)  // The brackets stop it.
   }
+
+  @marbles = @marbles.map(one => one.after(@tilt, @plan.room))
 }

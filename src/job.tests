@@ -1,4 +1,13 @@
-const trusting = Temper { lag: 12, eagerness: 30, tolerance: 350, patience: 60 }
+import ./carpenter { Temper }
+import ./marble { Cup, Room, resting }
+
+const trusting = Plan {
+  title: "",
+  hint: "",
+  temper: Temper { lag: 12, eagerness: 30, tolerance: 350, patience: 60 },
+  room: Room { cups: [Cup { column: 27, reach: 9, kind: :glass }] },
+  marbles: [resting(:glass, -18), resting(:steel, 0)],
+}
 
 // Taps whenever the bubble is on the wrong side of `place`.
 fn Job.hold(edit self, place: Int, ticks: Int) {
@@ -31,4 +40,25 @@ test "a lie that's dropped is corrected" {
   job.hold(300, 70)
   for _ in 0..1000 { job.tick(none) }
   expect job.is_fixed() and job.tilt.abs() < 200
+}
+
+test "marbles roll on after the screws, while the bubble floats the other way" {
+  var job = Job.new(trusting)
+  job.hold(300, 50)
+  while not job.is_fixed() { job.hold(0, 1) }
+  expect job.marbles[0].place is :rolling(_, speed) and speed > 0
+  for _ in 0..200 { job.tick(:left) }
+  expect job.marbles.all(one => one.place is :potted(_, _)) and job.bubble.position < 0
+}
+
+test "he does the same in any room, given the same strokes" (strokes: List<Side?>) {
+  var job = Job.new(trusting)
+  var empty = Job.new(Plan { ..trusting, room: Room { cups: [] }, marbles: [] })
+  for stroke in strokes {
+    for _ in 0..4 {
+      job.tick(stroke)
+      empty.tick(stroke)
+      expect job.tilt == empty.tilt and job.is_fixed() == empty.is_fixed()
+    }
+  }
 }

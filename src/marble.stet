@@ -35,7 +35,11 @@ pub data Room { cups: List<Cup>, knotholes: List<Int> = [] }
 
 pub data Flight { x: Int, speed: Int, depth: Int, sink: Int = 0 }
 
-pub type Place = rolling(x: Int, speed: Int) | falling(Flight) | potted(Cup) | spilled(x: Int)
+pub type Place =
+  | rolling(x: Int, speed: Int)
+  | falling(Flight)
+  | potted(x: Int, cup: Cup)
+  | spilled(x: Int)
 
 pub data Marble { kind: Kind, place: Place }
 
@@ -59,10 +63,10 @@ pub fn Marble.after(self, tilt: Tilt, room: Room) -> Marble {
   claim result.kind == @kind
 
   // Nothing comes back out of a cup or up off the floor.
-  claim if @place is :potted(_) | :spilled(_) { result == self }
+  claim if @place is :potted(_, _) | :spilled(_) { result == self }
 
   // It gets into a cup only by falling into that cup's mouth.
-  claim if result.place is :potted(cup) and @place is not :potted(_) {
+  claim if result.place is :potted(_, cup) and @place is not :potted(_, _) {
     @place is :falling(flight)
       and room.cups.has(cup)
       and (column_of(flight.x) - cup.column).abs() <= cup.reach
@@ -81,7 +85,7 @@ pub fn Marble.after(self, tilt: Tilt, room: Room) -> Marble {
   place = match @place {
     :rolling(x, speed) => roll(x, rolling_speed(speed, tilt, @kind), tilt, room)
     :falling(flight) => if flight.depth >= rim_depth { land(flight.x, room) } else { fall(flight) }
-    :potted(_) | :spilled(_) => @place
+    :potted(_, _) | :spilled(_) => @place
   }
 
   Marble { kind: @kind, place }
@@ -131,5 +135,5 @@ fn fall(flight: Flight) -> Place {
 
 fn land(x: Int, room: Room) -> Place {
   below = room.cups.first_where(cup => (column_of(x) - cup.column).abs() <= cup.reach)
-  if below is some(cup) { :potted(cup) } else { :spilled(x) }
+  if below is some(cup) { :potted(x, cup) } else { :spilled(x) }
 }

@@ -22,7 +22,7 @@ test "a cup takes what falls between its rims, and nothing else" {
   column = each(19..30)
   flight = Flight { x: column * per_column, speed: 0, depth: 0 }
   fate = Marble { kind: :clay, place: :falling(flight) }.fate(0, Room { cups: [near_cup] })
-  expect fate == if 21 <= column <= 27 { :potted(near_cup) } else { :spilled(flight.x) }
+  expect fate == if 21 <= column <= 27 { :potted(flight.x, near_cup) } else { :spilled(flight.x) }
 }
 
 test "a slow marble drops through a knothole, and a fast one jumps it" {

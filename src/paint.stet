@@ -8,6 +8,8 @@ pub const stage_rows = 24
 pub const wall = Color.numbered(234)
 pub const chalk = Color.numbered(253)
 pub const shadow = Color.numbered(244)
+pub const faint = Color.numbered(238)
+pub const wood = Color.numbered(137)
 pub const brass = Color.numbered(220)
 pub const spirit = Color.numbered(148)
 pub const water = Color.numbered(81)
@@ -25,6 +27,9 @@ pub fn clear(edit frame: Frame) {
 pub fn centered(edit frame: Frame, row: Int, text: Str, style: Style) {
   frame.put((frame.columns - text.char_count()) / 2, row, text, style)
 }
+
+// The size of a tilt, in whole tenths of a degree.
+pub fn degrees(tilt: Int) -> Text { "{tilt.abs() / 100}.{tilt.abs() / 10 % 10}°" }
 
 // A bar that's `amount / whole` full.
 pub fn gauge(amount: Int, whole: Int, width: Int) -> Text {

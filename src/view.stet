@@ -4,6 +4,7 @@ import extra/tui { Frame }
 import ./app { App }
 import ./close_up
 import ./paint { centered, ink, shadow, stage_columns, stage_rows }
+import ./scene
 
 pub const tick = 50ms
 
@@ -25,6 +26,7 @@ fn draw(edit frame: Frame, app: App) {
   var stage = Frame.new((stage_columns, stage_rows))
   paint.clear(edit stage)
   close_up.draw(edit stage, app.job)
+  scene.draw(edit stage, app.job)
   centered(edit stage, stage_rows - 1, "← → swim   q quit", ink(shadow))
 
   paint.clear(edit frame)

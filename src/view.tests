@@ -71,3 +71,21 @@ test "a dash surprises him, and the screen shows the longer count" {
   screen = player.screen()
   expect screen.contains("Eh?!") and screen.contains("Caution 1") and screen.contains(" 0/70 ")
 }
+
+// Taps whenever the bubble is to the left of `place`.
+fn Player.hold(edit self, place: Int, ticks: Int) {
+  for _ in 0..ticks {
+    if @app.job.bubble.position < place - 40 { @press(right) }
+    @wait(1)
+  }
+}
+
+test "a lie tilts the shelf on the screen, and the marbles end up in the cup" {
+  var player = Player.new()
+  expect player.screen().contains("█".repeat(37)) and not player.screen().contains(" ▾ ")
+  player.hold(300, 55)
+  expect player.screen().contains("↘") and player.screen().contains("╰▲╯")
+  expect player.screen().lines()[18].contains("▾")
+  player.hold(0, 200)
+  expect player.screen().contains("▐   ○ ○   ▌")
+}

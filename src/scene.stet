@@ -1,0 +1,119 @@
+// Draws the room as it really is: the shelf, the marbles and the cups.
+import extra/tui { Color, Frame, Style }
+import ./bubble { Tilt }
+import ./job { Job }
+import ./marble { Cup, Kind, Marble, column_of, per_column, per_row, shelf_reach, surface_depth }
+import ./paint { bold, brass, chalk, degrees, faint, ink, shadow, skin, stage_columns, water, wood }
+
+const middle_column = stage_columns / 2
+const slope_row = 7
+const shelf_row = 11
+const rim_row = shelf_row + marble.rim_depth / per_row
+
+// A block that fills a cell from the bottom, by how many eighths it leaves empty.
+const blocks: [Str; 8] = ["█", "▇", "▆", "▅", "▄", "▃", "▂", "▁"]
+
+table glyph(kind: Kind) -> Str {
+  :steel => "●"
+  :glass => "○"
+  :clay  => "◉"
+}
+
+table color_of(kind: Kind) -> Color {
+  :steel => chalk
+  :glass => water
+  :clay  => :numbered(209)
+}
+
+pub fn draw(edit frame: Frame, job: Job) {
+  draw_slope(edit frame, job.tilt)
+  frame.put(middle_column - 24, shelf_row, "╌".repeat(49), ink(faint))  // true level
+  draw_shelf(edit frame, job)
+  frame.put(0, rim_row + 2, "▀".repeat(stage_columns), ink(faint))
+  for cup in job.plan.room.cups { draw_cup(edit frame, cup, job.marbles) }
+  for one in job.marbles { draw_aim(edit frame, one, job) }
+  for one in job.marbles { draw_marble(edit frame, one, job.tilt) }
+}
+
+// Says what the slope is, and lights up the kinds of marble that it's enough to move.
+fn draw_slope(edit frame: Frame, tilt: Tilt) {
+  arrow = if tilt > 0 { "↘" } else if tilt < 0 { "↙" } else { "" }
+  frame.put(1, slope_row, "True slope", ink(shadow))
+  frame.put(12, slope_row, "{degrees(tilt).pad_start(5)} {arrow}", bold(chalk))
+  frame.put(26, slope_row, "Rolls past", ink(shadow))
+  for i, kind in Kind.all {
+    style = if tilt.abs() > kind.grip { bold(color_of(kind)) } else { ink(shadow) }
+    frame.put(38 + 14 * i, slope_row, glyph(kind), ink(color_of(kind)))
+    frame.put(40 + 14 * i, slope_row, "{kind.name} {degrees(kind.grip)}", style)
+  }
+}
+
+// How many eighths of a row this depth is from the top of the screen.
+fn eighths(depth: Int) -> Int { shelf_row * 8 + depth * 8 / per_row }
+
+fn plank_top(column: Int, tilt: Tilt) -> Int { eighths(surface_depth(column * per_column, tilt)) }
+
+fn draw_shelf(edit frame: Frame, job: Job) {
+  for column in -shelf_reach..=shelf_reach {
+    if job.plan.room.has_knothole(column) { continue }
+    top = plank_top(column, job.tilt)
+    style = ink(if column.abs() <= 2 { brass } else { wood })  // The level is on the front edge.
+    frame.put(middle_column + column, top / 8, blocks[top % 8], style)
+
+    // The same block in reverse is the part of the plank that hangs into the next row.
+    if top % 8 > 0 {
+      underside = Style { ..style, reverse: true }
+      frame.put(middle_column + column, top / 8 + 1, blocks[top % 8], underside)
+    }
+  }
+
+  for end in [1 - shelf_reach, shelf_reach - 1] {
+    top = plank_top(end, job.tilt)
+    if job.is_fixed() {
+      screw = Style { color: chalk, background: wood, bold: true }
+      frame.put(middle_column + end, (top + 4) / 8, "+", screw)
+    } else {
+      is_raising = job.carpenter.adjustment() * end < 0
+      hand = if is_raising { "╰▲╯" } else { "╰─╯" }
+      frame.put(middle_column + end - 1, (top + 7) / 8 + 1, hand, ink(skin))
+    }
+  }
+}
+
+fn draw_cup(edit frame: Frame, cup: Cup, marbles: [Marble]) {
+  style = ink(color_of(cup.kind))
+  left = middle_column + cup.column - cup.reach
+  width = 2 * cup.reach + 1
+  frame.put(left - 1, rim_row, "▐{" ".repeat(width)}▌", style)
+  name = cup.kind.name
+  label = (" ".repeat((width - name.size) / 2) + name).pad_end(width)
+  frame.put(left, rim_row + 1, label, Style { ..style, reverse: true })
+
+  inside = marbles.filter(one => one.place is :potted(_, holder) and holder == cup)
+  for i, one in inside {
+    column = middle_column + cup.column - (inside.size - 1) + 2 * i
+    frame.put(column, rim_row, glyph(one.kind), bold(color_of(one.kind)))
+  }
+}
+
+// Marks where a loose marble will land if the slope stays as it is.
+fn draw_aim(edit frame: Frame, one: Marble, job: Job) {
+  if one.place is :potted(_, _) | :spilled(_) { return }
+  if one.fate(job.tilt, job.plan.room) is :potted(x, _) | :spilled(x) {
+    frame.put(middle_column + column_of(x), rim_row - 1, "▾", ink(color_of(one.kind)))
+  }
+}
+
+// The row of a marble that's sitting on something at this height.
+fn row_above(top: Int) -> Int { (top + 3) / 8 - 1 }
+
+fn draw_marble(edit frame: Frame, one: Marble, tilt: Tilt) {
+  (column, row) = match one.place {
+    :rolling(x, _) => (column_of(x), row_above(plank_top(column_of(x), tilt)))
+    :falling(flight) => (column_of(flight.x), row_above(eighths(flight.depth)))
+    :spilled(x) => (column_of(x), rim_row + 1)
+    :potted(_, _) => return  // It's drawn with its cup.
+  }
+
+  frame.put(middle_column + column, row, glyph(one.kind), bold(color_of(one.kind)))
+}
