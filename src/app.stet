@@ -19,3 +19,10 @@ pub fn App.swim(edit self, side: Side) {
 pub fn App.tick(edit self) {
   if @is_running { @job.tick(@stroke.take()) }
 }
+
+// Once the screws are in, there's no need to watch a slow marble all the way down.
+pub fn App.skip_to_score(edit self) {
+  while @job.is_fixed() and @job.final_score() is none { @job.tick(none) }
+}
+
+pub fn App.retry(edit self) { self = App { job: Job.new(@job.plan) } }

@@ -3,6 +3,7 @@ import ./bubble { Bubble, Side, Tilt, max_tilt }
 import ./carpenter { Carpenter, centered_run }
 import ./marble { Marble }
 import ./plans { Plan }
+import ./score { Score }
 
 pub type Job {
   pub readonly plan: Plan,
@@ -14,8 +15,13 @@ pub type Job {
   // No marble is lost or duplicated.
   claim @marbles.size == @plan.marbles.size
 
-pub fn Job.new(plan: Plan) -> Job {
-  Job { plan, bubble: Bubble.new(), carpenter: Carpenter.new(plan.temper), marbles: plan.marbles }
+pub fn Job.new(take plan: Plan) -> Job {
+  Job {
+    bubble: Bubble.new(),
+    carpenter: Carpenter.new(plan.temper),
+    marbles: copy plan.marbles,
+    plan,
+  }
 }
 
 // Whether the screws are in.
@@ -54,4 +60,14 @@ pub fn Job.tick(edit self, stroke: Side?) {
   }
 
   @marbles = @marbles.map(one => one.after(@tilt, @plan.room))
+}
+
+// The job is scored once the screws are in and every marble has stopped.
+pub fn Job.final_score(self) -> Score? {
+  claim if result is some(final) {
+    @is_fixed() and final == score.of(@marbles, @tilt, @plan.dare)
+  }
+
+  is_over = @is_fixed() and @marbles.all(one => one.is_still(@tilt, @plan.room))
+  if is_over { score.of(@marbles, @tilt, @plan.dare) } else { none }
 }

@@ -7,6 +7,7 @@ const trusting = Plan {
   temper: Temper { lag: 12, eagerness: 30, tolerance: 350, patience: 60 },
   room: Room { cups: [Cup { column: 27, reach: 9, kind: :glass }] },
   marbles: [resting(:glass, -18), resting(:steel, 0)],
+  dare: 400,
 }
 
 // Taps whenever the bubble is on the wrong side of `place`.
@@ -61,4 +62,17 @@ test "he does the same in any room, given the same strokes" (strokes: List<Side?
       expect job.tilt == empty.tilt and job.is_fixed() == empty.is_fixed()
     }
   }
+}
+
+test "the score waits for the last marble, and then never changes" {
+  var job = Job.new(trusting)
+  expect job.final_score() is none
+  job.hold(300, 50)
+  while not job.is_fixed() { job.hold(0, 1) }
+  expect job.final_score() is none
+  for _ in 0..200 { job.tick(none) }
+  final = job.final_score()
+  expect final?.potted == 2 and final?.matched == 1
+  job.hold(300, 200)
+  expect job.final_score() == final
 }

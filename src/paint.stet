@@ -31,6 +31,10 @@ pub fn centered(edit frame: Frame, row: Int, text: Str, style: Style) {
 // The size of a tilt, in whole tenths of a degree.
 pub fn degrees(tilt: Int) -> Text { "{tilt.abs() / 100}.{tilt.abs() / 10 % 10}°" }
 
+pub fn star(is_earned: Bool) -> Str {
+  if is_earned { "★" } else { "☆" }
+}
+
 // A bar that's `amount / whole` full.
 pub fn gauge(amount: Int, whole: Int, width: Int) -> Text {
   require 0 <= amount <= whole, whole > 0

@@ -3,6 +3,7 @@ import extra/term_ui as ui
 import extra/tui { Frame }
 import ./app { App }
 import ./close_up
+import ./invoice
 import ./paint { centered, ink, shadow, stage_columns, stage_rows }
 import ./scene
 
@@ -12,6 +13,8 @@ pub const tick = 50ms
 pub fn show(edit app: App) {
   if ui.is_pressed(:left) or is_typed('a') { app.swim(:left) }
   if ui.is_pressed(:right) or is_typed('d') { app.swim(:right) }
+  if ui.is_pressed(:enter) { app.skip_to_score() }
+  if is_typed('r') { app.retry() }
   if is_typed('q') { ui.quit() }
   if ui.every("tick", tick) { app.tick() }
   ui.canvas((edit frame) => draw(edit frame, app))
@@ -27,7 +30,8 @@ fn draw(edit frame: Frame, app: App) {
   paint.clear(edit stage)
   close_up.draw(edit stage, app.job)
   scene.draw(edit stage, app.job)
-  centered(edit stage, stage_rows - 1, "← → swim   q quit", ink(shadow))
+  if app.job.final_score() is some(score) { invoice.draw(edit stage, app.job, score) }
+  centered(edit stage, stage_rows - 1, "← → swim   r retry   q quit", ink(shadow))
 
   paint.clear(edit frame)
   left = max(frame.columns - stage_columns, 0) / 2

@@ -89,3 +89,26 @@ test "a lie tilts the shelf on the screen, and the marbles end up in the cup" {
   player.hold(0, 200)
   expect player.screen().contains("▐   ○ ○   ▌")
 }
+
+test "Enter skips to the score that waiting gives, but only after the screws" {
+  var skipper = Player.new(), waiter = Player.new()
+  skipper.hold(300, 45)
+  waiter.hold(300, 45)
+  skipper.press("\r")
+  expect skipper.screen() == waiter.screen()
+  while not skipper.app.job.is_fixed() { skipper.hold(0, 1) }
+  expect not skipper.screen().contains("Score")
+  skipper.press("\r")
+  waiter.hold(0, 400)
+  expect skipper.screen().contains("★ 2 of 2 potted                    200")
+  expect skipper.app.job.final_score() == waiter.app.job.final_score()
+}
+
+test "r starts the job again" {
+  var player = Player.new()
+  fresh = player.screen()
+  player.hold(300, 55)
+  player.press("r")
+  player.wait(5)
+  expect player.screen() == fresh
+}
