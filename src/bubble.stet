@@ -5,9 +5,9 @@
 pub const vial_end = 1000
 pub const max_tilt = 1500
 pub const full_breath = 1000
-pub const stroke_cost = 50
+pub const stroke_cost = 60
 
-const breath_per_tick = 9
+const breath_per_tick = 8
 const stroke_speed = 40
 
 // An idle bubble closes one part in this many of the gap to its honest place in each tick.
