@@ -99,7 +99,7 @@ fn draw_bubble(edit frame: Frame, bubble: Bubble) {
     "(o.o)"
   }
 
-  style = Style { color: wall, background: :numbered(231), bold: true }
+  style = Style { color: wall, background: paint.white, bold: true }
   frame.put(column_of(bubble.position) - 2, vial_row, face, style)
 }
 

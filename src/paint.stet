@@ -6,6 +6,7 @@ pub const stage_columns = 80
 pub const stage_rows = 24
 
 pub const wall = Color.numbered(234)
+pub const white = Color.numbered(231)
 pub const chalk = Color.numbered(253)
 pub const shadow = Color.numbered(244)
 pub const faint = Color.numbered(238)

@@ -4,20 +4,38 @@ import extra/tui { Frame }
 import ./app { App }
 import ./close_up
 import ./invoice
-import ./paint { centered, ink, shadow, stage_columns, stage_rows }
+import ./job { Job }
+import ./menu
+import ./paint { bold, brass, centered, chalk, degrees, ink, shadow, stage_columns, stage_rows }
+import ./plans
 import ./scene
 
 pub const tick = 50ms
 
+const hint_row = stage_rows - 2
+const keys_row = stage_rows - 1
+
 // This runs again after every key or timer, so the state changes only inside a handler.
 pub fn show(edit app: App) {
+  if app.job is none { menu_keys(edit app) } else { job_keys(edit app) }
+  if is_typed('q') { ui.quit() }
+  if app.is_running and ui.every("tick", tick) { app.tick() }
+  ui.canvas((edit frame) => draw(edit frame, app))
+}
+
+fn menu_keys(edit app: App) {
+  if ui.is_pressed(:up) or is_typed('w') { app.move_selection(-1) }
+  if ui.is_pressed(:down) or is_typed('s') { app.move_selection(1) }
+  if ui.is_pressed(:enter) { app.start() }
+}
+
+fn job_keys(edit app: App) {
   if ui.is_pressed(:left) or is_typed('a') { app.swim(:left) }
   if ui.is_pressed(:right) or is_typed('d') { app.swim(:right) }
-  if ui.is_pressed(:enter) { app.skip_to_score() }
-  if is_typed('r') { app.retry() }
-  if is_typed('q') { ui.quit() }
-  if ui.every("tick", tick) { app.tick() }
-  ui.canvas((edit frame) => draw(edit frame, app))
+  if is_typed('p') or ui.is_pressed(:char(' ')) { app.toggle_pause() }
+  if ui.is_pressed(:enter) { app.move_on() }
+  if is_typed('r') { app.start() }
+  if is_typed('m') or ui.is_pressed(:escape) { app.leave_job() }
 }
 
 // Caps Lock makes no difference.
@@ -28,13 +46,42 @@ fn is_typed(letter: u8) -> Bool {
 fn draw(edit frame: Frame, app: App) {
   var stage = Frame.new((stage_columns, stage_rows))
   paint.clear(edit stage)
-  close_up.draw(edit stage, app.job)
-  scene.draw(edit stage, app.job)
-  if app.job.final_score() is some(score) { invoice.draw(edit stage, app.job, score) }
-  centered(edit stage, stage_rows - 1, "← → swim   r retry   q quit", ink(shadow))
+  if app.job is some(current) {
+    draw_job(edit stage, current, app)
+  } else {
+    menu.draw(edit stage, app)
+    centered(edit stage, keys_row, "↑ ↓ choose   Enter start   q quit", ink(shadow))
+  }
 
   paint.clear(edit frame)
   left = max(frame.columns - stage_columns, 0) / 2
   top = max(frame.rows - stage_rows, 0) / 2
   frame.put_frame(left, top, stage)
+}
+
+fn draw_job(edit frame: Frame, current: Job, app: App) {
+  plan = current.plan
+  frame.put(1, 0, "Job {app.selected + 1} of {plans.all.size}: {plan.title}", bold(brass))
+  goal = "Dare: leave it {degrees(plan.dare)} crooked"
+  frame.put(stage_columns - 1 - goal.char_count(), 0, goal, ink(shadow))
+  close_up.draw(edit frame, current)
+  scene.draw(edit frame, current)
+
+  if current.final_score() is some(score) {
+    invoice.draw(edit frame, current, score)
+    centered(edit frame, keys_row, "Enter move on   r retry   m menu   q quit", bold(chalk))
+    return
+  }
+
+  if not app.is_running {
+    centered(edit frame, 16, "Waiting for you. Tap ← or →.", bold(brass))
+  }
+
+  if current.is_fixed() {
+    centered(edit frame, hint_row, "The screws are in. Enter skips to the score.", ink(chalk))
+  } else {
+    centered(edit frame, hint_row, plan.hint, ink(chalk))
+  }
+
+  centered(edit frame, keys_row, "← → swim   p pause   r retry   m menu   q quit", ink(shadow))
 }

@@ -1,15 +1,26 @@
 // A Session runs the view with no terminal.
 
+const up = "\x1b[A"
+const down = "\x1b[B"
 const left = "\x1b[D"
 const right = "\x1b[C"
 
 type Player { app: App, session: ui.Session }
 
-fn Player.new() -> Player {
+fn Player.at_menu() -> Player {
   var player = Player { app: App.new(), session: ui.Session.new((80, 24)) }
   _ = player.screen()
   player
 }
+
+// A player who has opened the first job.
+fn Player.new() -> Player {
+  var player = Player.at_menu()
+  player.press("\r")
+  player
+}
+
+fn Player.job(self) -> Job { @app.job else panic("the menu is showing") }
 
 fn Player.screen(edit self) -> Text {
   @session.render((edit provider) => with ui.View = edit provider { show(edit @app) }).text()
@@ -55,9 +66,9 @@ test "the screws go in at the tick that the screen says" {
   var player = Player.new()
   player.press(right)
   player.wait(59)
-  expect player.screen().contains(" 59/60 centered ticks") and not player.app.job.is_fixed()
+  expect player.screen().contains(" 59/60 centered ticks") and not player.job().is_fixed()
   player.wait(1)
-  expect player.screen().contains(" 60/60 centered ticks") and player.app.job.is_fixed()
+  expect player.screen().contains(" 60/60 centered ticks") and player.job().is_fixed()
   expect player.screen().contains("The bubble never lies!")
 }
 
@@ -75,14 +86,14 @@ test "a dash surprises him, and the screen shows the longer count" {
 // Taps whenever the bubble is to the left of `place`.
 fn Player.hold(edit self, place: Int, ticks: Int) {
   for _ in 0..ticks {
-    if @app.job.bubble.position < place - 40 { @press(right) }
+    if @job().bubble.position < place - 40 { @press(right) }
     @wait(1)
   }
 }
 
 test "a lie tilts the shelf on the screen, and the marbles end up in the cup" {
   var player = Player.new()
-  expect player.screen().contains("█".repeat(37)) and not player.screen().contains(" ▾ ")
+  expect player.screen().contains("█".repeat(37)) and player.screen().lines()[18].is_blank()
   player.hold(300, 55)
   expect player.screen().contains("↘") and player.screen().contains("╰▲╯")
   expect player.screen().lines()[18].contains("▾")
@@ -96,12 +107,12 @@ test "Enter skips to the score that waiting gives, but only after the screws" {
   waiter.hold(300, 45)
   skipper.press("\r")
   expect skipper.screen() == waiter.screen()
-  while not skipper.app.job.is_fixed() { skipper.hold(0, 1) }
+  while not skipper.job().is_fixed() { skipper.hold(0, 1) }
   expect not skipper.screen().contains("Score")
   skipper.press("\r")
   waiter.hold(0, 400)
   expect skipper.screen().contains("★ 2 of 2 potted                    200")
-  expect skipper.app.job.final_score() == waiter.app.job.final_score()
+  expect skipper.job().final_score() == waiter.job().final_score()
 }
 
 test "r starts the job again" {
@@ -111,4 +122,64 @@ test "r starts the job again" {
   player.press("r")
   player.wait(5)
   expect player.screen() == fresh
+}
+
+test "a pause stops time, and either a stroke or the same key ends it" {
+  var player = Player.new()
+  player.hold(300, 40)
+  player.press("p")
+  paused = player.screen()
+  player.wait(50)
+  expect player.screen() == paused and paused.contains("Waiting for you")
+  tilt = player.job().tilt
+  player.press(each("p", " ", right))
+  player.wait(1)
+  expect player.job().tilt > tilt
+}
+
+test "the menu wraps around, and opens the job that's chosen" {
+  var player = Player.at_menu()
+  player.press(up + up + down)
+  expect player.screen().contains("▸ 6. The Guild's mantelpiece")
+  player.press("\r")
+  expect player.screen().contains("Job 6 of 6") and player.screen().contains(" 0/90 ")
+}
+
+test "Enter goes from a score to the next job, and from the last one to the menu" {
+  var player = Player.new()
+  for number in 1..=6 {
+    expect player.screen().contains("Job {number} of 6")
+    player.press(" ")
+    player.wait(90)
+    player.press("\r")
+  }
+
+  expect player.screen().contains("Total 0")
+}
+
+test "the menu keeps the best score, which a worse or abandoned try doesn't change" {
+  var player = Player.new()
+  player.hold(300, 55)
+  player.hold(0, 200)
+  points = player.job().final_score()?.points() else panic("the job isn't over")
+  player.press("r ")
+  player.wait(60)
+  expect player.job().final_score()?.points() == 0
+  player.press("r")
+  player.hold(300, 55)
+  player.press("m")
+  expect points > 400 and player.screen().contains("★ ★ ★     {points}")
+  expect player.screen().contains("Total {points}")
+}
+
+type Choices = List<(u8, u8)> where it.size <= 30
+
+test "any keys, at any pace, leave a screen that can be drawn" (choices: Choices) {
+  var player = Player.at_menu()
+  for (choice, pause) in choices {
+    events = player.session.active_events()
+    player.session.send_event(events[choice % events.size])
+    player.wait(1 + pause % 8)
+    expect player.screen().contains("q quit")
+  }
 }
