@@ -19,8 +19,20 @@ const keys_row = stage_rows - 1
 pub fn show(edit app: App) {
   if app.job is none { menu_keys(edit app) } else { job_keys(edit app) }
   if is_typed('q') { ui.quit() }
-  if app.is_running and ui.every("tick", tick) { app.tick() }
-  ui.canvas((edit frame) => draw(edit frame, app))
+  ui.with_size((columns, rows) => {
+    fits = columns >= stage_columns and rows >= stage_rows
+
+    // The carpenter doesn't go on with a job that the player can't see.
+    if app.is_running and ui.every("tick", tick) {
+      if fits { app.tick() } else { app.pause() }
+    }
+
+    if fits {
+      ui.canvas((edit frame) => draw(edit frame, app))
+    } else {
+      ui.text("Make the terminal at least {stage_columns} by {stage_rows}, or press q to quit.")
+    }
+  })
 }
 
 fn menu_keys(edit app: App) {
@@ -54,9 +66,7 @@ fn draw(edit frame: Frame, app: App) {
   }
 
   paint.clear(edit frame)
-  left = max(frame.columns - stage_columns, 0) / 2
-  top = max(frame.rows - stage_rows, 0) / 2
-  frame.put_frame(left, top, stage)
+  frame.put_frame((frame.columns - stage_columns) / 2, (frame.rows - stage_rows) / 2, stage)
 }
 
 fn draw_job(edit frame: Frame, current: Job, app: App) {

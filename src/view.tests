@@ -183,3 +183,21 @@ test "any keys, at any pace, leave a screen that can be drawn" (choices: Choices
     expect player.screen().contains("q quit")
   }
 }
+
+test "a terminal that's too small pauses the job, until the player is back" {
+  var player = Player.new()
+  player.hold(300, 40)
+  tilt = player.job().tilt
+  player.session.resize(each((79, 24), (80, 23)))
+  expect player.screen().contains("at least 80 by 24")  // A resize is drawn at once.
+  player.wait(20)
+  player.session.resize((120, 40))
+  player.wait(20)
+  expect player.screen().contains("Waiting for you") and player.job().tilt == tilt
+}
+
+test "a screen of any size can be drawn" (columns: u8, rows: u8) {
+  var player = Player.new()
+  player.session.resize((Int(columns), Int(rows)))
+  expect player.screen().contains("(o.o)") == (columns >= 80 and rows >= 24)
+}
