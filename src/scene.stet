@@ -90,8 +90,9 @@ fn draw_cup(edit frame: Frame, cup: Cup, marbles: [Marble]) {
   frame.put(left, rim_row + 1, label, Style { ..style, reverse: true })
 
   inside = marbles.filter(one => one.place is :potted(_, holder) and holder == cup)
+  spacing = if 2 * inside.size - 1 <= width { 2 } else { 1 }
   for i, one in inside {
-    column = middle_column + cup.column - (inside.size - 1) + 2 * i
+    column = middle_column + cup.column - (inside.size - 1) * spacing / 2 + spacing * i
     frame.put(column, rim_row, glyph(one.kind), bold(color_of(one.kind)))
   }
 }
