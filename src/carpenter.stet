@@ -69,6 +69,9 @@ pub fn Carpenter.adjustment(self) -> Int {
   spec then = @seen.size - 1 - @temper.lag
   claim (result > 0) == (then >= 0 and @seen[then] > center_band)
   claim (result < 0) == (then >= 0 and @seen[then] < -center_band)
+  claim if then >= 0 {
+    result == correction(@seen[then], @temper.eagerness, @caution)
+  }
 
   reading = @acting_on() else return 0
   correction(reading, @temper.eagerness, @caution)

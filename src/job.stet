@@ -16,6 +16,8 @@ pub type Job {
   claim @marbles.size == @plan.marbles.size
 
 pub fn Job.new(take plan: Plan) -> Job {
+  claim result.carpenter.seen.size == 0 and not result.is_fixed()
+
   Job {
     bubble: Bubble.new(),
     carpenter: Carpenter.new(plan.temper),
