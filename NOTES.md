@@ -12,3 +12,13 @@
 5. Marbles obey the true slope, whatever the bubble says.
 6. A marble is potted once: it stays in its cup, and is scored once.
 7. Every job can be won outright, and every job ends if I stop swimming.
+
+## Other rules
+- The shelf starts level, and a job's clock starts at the first stroke.
+- The shelf turns about its middle, and its brackets stop it at 15° either way.
+- Only the last key in a tick makes a stroke. A stroke without enough breath does nothing, and nor does one after the screws.
+- His late corrections go on into the start of a count.
+- Caution never wears off during a job, and has no limit. However cautious he is, he still corrects a bubble that's off center.
+- Marbles pass one another on the shelf, and bounce off the room's walls. One that misses every cup, or stays on the shelf, scores nothing.
+- All six jobs are open from the start. Each keeps its best points and its most stars until the player quits, and nothing is saved.
+- A terminal that's too small pauses the job.
