@@ -201,3 +201,16 @@ test "a screen of any size can be drawn" (columns: u8, rows: u8) {
   player.session.resize((Int(columns), Int(rows)))
   expect player.screen().contains("(o.o)") == (columns >= 80 and rows >= 24)
 }
+
+test "holding a key down winds the bubble, and spills the marbles on the wrong side" {
+  var player = Player.new()
+  for ticks in 1..=200 {
+    player.press(left)
+    player.wait(1)
+    if ticks == 60 { expect player.screen().contains("Right end's low") }
+  }
+
+  screen = player.screen()
+  expect screen.contains("(x_x)") and screen.contains("↙")
+  expect screen.lines()[20].contains("○") and not screen.lines()[19].contains("○")
+}
