@@ -45,12 +45,17 @@ pub fn is_centered(reading: Reading) -> Bool { reading.abs() <= center_band }
 
 pub fn Carpenter.new(temper: Temper) -> Carpenter {
   claim result.seen.size == 0 and result.caution == 0
+  claim result.temper == temper and result.expected == 0
 
   Carpenter { temper }
 }
 
 // How many centered ticks in a row he waits for. This is the number on the screen.
-pub fn Carpenter.ticks_needed(self) -> Int { @temper.patience + ticks_per_surprise * @caution }
+pub fn Carpenter.ticks_needed(self) -> Int {
+  claim result == @temper.patience + 10 * @caution
+
+  @temper.patience + ticks_per_surprise * @caution
+}
 
 pub fn Carpenter.is_satisfied(self) -> Bool {
   claim result == (centered_run(@seen) == @ticks_needed())
@@ -60,6 +65,8 @@ pub fn Carpenter.is_satisfied(self) -> Bool {
 
 // The old reading that he's acting on, or none if he hasn't caught up with his first.
 pub fn Carpenter.acting_on(self) -> Reading? {
+  claim result == @seen.get(@seen.size - 1 - @temper.lag)
+
   if @recent.size > @temper.lag { @recent[0] } else { none }
 }
 
@@ -92,6 +99,10 @@ pub proof fn caution_never_emboldens(reading: Reading, eagerness: Trait, less: S
 
 // A centered reading is what he hopes for, so it never surprises him.
 pub fn Carpenter.is_surprised_by(self, reading: Reading) -> Bool {
+  spec is_hoped_for = -center_band <= reading <= center_band
+  spec is_expected = @expected - @temper.tolerance <= reading <= @expected + @temper.tolerance
+  claim result == not (is_hoped_for or is_expected)
+
   not is_centered(reading) and (reading - @expected).abs() > @temper.tolerance
 }
 
@@ -105,6 +116,14 @@ pub fn Carpenter.after(self, reading: Reading) -> Carpenter {
 
   // He never moves the goalposts in the middle of a count.
   claim if result.streak > 0 { result.ticks_needed() == @ticks_needed() }
+
+  // A surprise makes him expect more of the same. Otherwise he moves toward what he sees, and
+  // allows for all of his own adjustment, so he isn't startled when it takes effect.
+  claim if @is_surprised_by(reading) {
+    result.expected == reading
+  } else {
+    min(@expected, reading) <= result.expected + @adjustment() <= max(@expected, reading)
+  }
 
   is_surprised = @is_surprised_by(reading)
 

@@ -37,3 +37,24 @@ test "surprises make him correct less and wait longer" {
   expect wary.adjustment() == 10 and correction(500, steady.eagerness, 0) == 20
   expect correction(-151, steady.eagerness, 1_000_000) == -1
 }
+
+test "he expects his own adjustment to bring the bubble back" {
+  sign = each(-1, 1)
+  raising = having_seen(List.filled(4, Reading(600 * sign)))
+  expect raising.expected == 600 * sign and raising.adjustment() == 19 * sign
+  expect raising.after(600 * sign).expected == 581 * sign
+}
+
+test "a bubble that ignores his adjustments surprises him, and one that answers them doesn't" {
+  sign = each(-1, 1)
+  startled = Carpenter.new(Temper { ..steady, tolerance: 50 }).after(900 * sign)
+  var ignored = startled, answered = startled, reading: Reading = 900 * sign
+  for _ in 0..20 {
+    ignored = ignored.after(900 * sign)
+    raised = answered.adjustment()
+    answered = answered.after(reading)
+    reading -= raised
+  }
+
+  expect ignored.caution > startled.caution and answered.caution == startled.caution
+}
