@@ -48,7 +48,22 @@ pub fn resting(kind: Kind, column: Int) -> Marble {
 }
 
 // The nearest column.
-pub fn column_of(x: Int) -> Int { (x + per_column / 2).floor_div(per_column) }
+pub fn column_of(x: Int) -> Int {
+  claim -per_column <= 2 * (x - result * per_column) < per_column
+
+  (x + per_column / 2).floor_div(per_column)
+}
+
+spec fn is_over_mouth(x: Int, cup: Cup) -> Bool {
+  cup.column - cup.reach <= column_of(x) <= cup.column + cup.reach
+}
+
+// Whether the shelf carries a marble that's here, at this speed.
+spec fn is_held_up(x: Int, speed: Int, room: Room) -> Bool {
+  column = column_of(x)
+  is_over_hole = any middle in room.knotholes { middle - 1 <= column <= middle + 1 }
+  -shelf_reach <= column <= shelf_reach and (not is_over_hole or speed.abs() >= jump_speed)
+}
 
 // How far the shelf's top is below its middle. A radian is 5,730 hundredths of a degree, and a cell
 // is twice as tall as it's wide.
@@ -65,11 +80,31 @@ pub fn Marble.after(self, tilt: Tilt, room: Room) -> Marble {
   // Nothing comes back out of a cup or up off the floor.
   claim if @place is :potted(_, _) | :spilled(_) { result == self }
 
-  // It gets into a cup only by falling into that cup's mouth.
-  claim if result.place is :potted(_, cup) and @place is not :potted(_, _) {
+  // It gets into a cup only by falling as far as the rim, over that cup's mouth.
+  claim if result.place is :potted(x, cup) and @place is not :potted(_, _) {
     @place is :falling(flight)
+      and flight.depth >= rim_depth
+      and x == flight.x
       and room.cups.has(cup)
-      and (column_of(flight.x) - cup.column).abs() <= cup.reach
+      and is_over_mouth(x, cup)
+  }
+
+  // At the rims it's potted if there's a mouth below it, and spilled if there's none.
+  claim if @place is :falling(flight) and flight.depth >= rim_depth {
+    if any cup in room.cups { is_over_mouth(flight.x, cup) } {
+      result.place is :potted(_, _)
+    } else {
+      result.place == :spilled(flight.x)
+    }
+  }
+
+  // Until then it falls ever faster, and never past the rims. Only a wall turns it aside.
+  claim if @place is :falling(flight) and flight.depth < rim_depth {
+    result.place is :falling(next)
+      and next.sink > flight.sink
+      and next.depth == min(flight.depth + next.sink, rim_depth)
+      and next.x == flight.x + next.speed
+      and (next.speed == flight.speed or column_of(flight.x + flight.speed).abs() > room_reach)
   }
 
   // On the shelf, it moves by the speed that the slope gives it.
@@ -78,6 +113,18 @@ pub fn Marble.after(self, tilt: Tilt, room: Room) -> Marble {
       :rolling(to, now) => now == rolling_speed(speed, tilt, @kind) and to == x + now
       :falling(flight) =>
         flight.speed == rolling_speed(speed, tilt, @kind) and flight.x == x + flight.speed
+      else => false
+    }
+  }
+
+  // It leaves the shelf exactly when it's past an end, or is too slow to jump a knothole, and it
+  // falls from the height of the shelf there.
+  claim if @place is :rolling(_, _) {
+    match result.place {
+      :rolling(x, speed) => is_held_up(x, speed, room)
+      :falling(flight) => not is_held_up(flight.x, flight.speed, room)
+        and flight.depth == surface_depth(flight.x, tilt)
+        and flight.sink == 0
       else => false
     }
   }

@@ -50,3 +50,19 @@ test "on any fixed slope, a marble stays in the room and stops within a minute" 
     if marble.place is :spilled(x) { expect column_of(x).abs() <= room_reach }
   }
 }
+
+test "a marble that flies over a cup isn't potted by it" {
+  flight = Flight { x: 21 * per_column, speed: per_column / 2, depth: 0 }
+  marble = Marble { kind: :glass, place: :falling(flight) }
+  expect landing_column(marble, 0, Room { cups: [near_cup] }) > near_cup.column + near_cup.reach
+}
+
+test "the shelf turns about its middle, and a positive tilt lowers its right end" {
+  sign = each(-1, 1)
+  end = sign * shelf_reach * per_column
+
+  // At 10°, 18 columns drop by a little over three, which is a row and a half.
+  expect 1500 < surface_depth(end, sign * 1000) < 1600
+  expect surface_depth(-end, sign * 1000) == -surface_depth(end, sign * 1000)
+  expect surface_depth(0, sign * 1000) == 0
+}
