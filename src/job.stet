@@ -1,7 +1,7 @@
 // One shelf being put up. This is the only place where the carpenter and the true slope meet.
 import ./bubble { Bubble, Side, Tilt, max_tilt }
 import ./carpenter { Carpenter, centered_run }
-import ./marble { Marble }
+import ./marble { Marble, has_stopped }
 import ./plans { Plan }
 import ./score { Score }
 
@@ -53,6 +53,9 @@ pub fn Job.tick(edit self, stroke: Side?) {
     if one.place is :potted(_, _) { @marbles[i] == one }
   }
 
+  // The score never comes too soon: once there is one, nothing that it's made from changes.
+  claim if was.is_over() { @is_over() and @marbles == was.marbles and @tilt == was.tilt }
+
   if @is_fixed() {
     @bubble = @bubble.after(@tilt, none)  // There's nobody left to lie to.
   } else {
@@ -64,11 +67,14 @@ pub fn Job.tick(edit self, stroke: Side?) {
   @marbles = @marbles.map(one => one.after(@tilt, @plan.room))
 }
 
+pub spec fn Job.is_over(self) -> Bool {
+  @is_fixed() and every one in @marbles { has_stopped(one, @tilt, @plan.room) }
+}
+
 // The job is scored once the screws are in and every marble has stopped.
 pub fn Job.final_score(self) -> Score? {
-  claim if result is some(final) {
-    @is_fixed() and final == score.of(@marbles, @tilt, @plan.dare)
-  }
+  claim (result is not none) == @is_over()
+  claim if result is some(final) { final == score.of(@marbles, @tilt, @plan.dare) }
 
   is_over = @is_fixed() and @marbles.all(one => one.is_still(@tilt, @plan.room))
   if is_over { score.of(@marbles, @tilt, @plan.dare) } else { none }

@@ -76,3 +76,11 @@ test "the score waits for the last marble, and then never changes" {
   job.hold(300, 200)
   expect job.final_score() == final
 }
+
+test "a marble that's left on the shelf doesn't hold up the score" {
+  var job = Job.new(Plan { ..trusting, marbles: [resting(:clay, 0), resting(:steel, 0)] })
+  job.hold(300, 35)
+  while job.final_score() is none { job.hold(0, 1) }
+  expect job.marbles[0] == resting(:clay, 0) and job.marbles[1].place is :potted(_, _)
+  expect job.final_score()?.potted == 1
+}

@@ -145,7 +145,20 @@ pub fn Marble.fate(self, tilt: Tilt, room: Room) -> Place {
   marble.place
 }
 
-pub fn Marble.is_still(self, tilt: Tilt, room: Room) -> Bool { @after(tilt, room) == self }
+// It's in a cup, on the floor, or at rest on the wood with a grip that's enough for the slope.
+pub spec fn has_stopped(marble: Marble, tilt: Tilt, room: Room) -> Bool {
+  match marble.place {
+    :rolling(x, speed) => speed == 0 and tilt.abs() <= marble.kind.grip and is_held_up(x, 0, room)
+    :falling(_) => false
+    :potted(_, _) | :spilled(_) => true
+  }
+}
+
+pub fn Marble.is_still(self, tilt: Tilt, room: Room) -> Bool {
+  claim result == has_stopped(self, tilt, room)
+
+  @after(tilt, room) == self
+}
 
 fn rolling_speed(speed: Int, tilt: Tilt, kind: Kind) -> Int {
   // From rest, it sets off downhill exactly when the slope beats its grip.
