@@ -1,5 +1,6 @@
 import ./carpenter { Temper }
 import ./marble { Cup, Room, resting }
+import ./plans
 
 const trusting = Plan {
   title: "",
@@ -83,4 +84,40 @@ test "a marble that's left on the shelf doesn't hold up the score" {
   while job.final_score() is none { job.hold(0, 1) }
   expect job.marbles[0] == resting(:clay, 0) and job.marbles[1].place is :potted(_, _)
   expect job.final_score()?.potted == 1
+}
+
+// The longest that he can take is to undo the steepest slope by his smallest correction, and then
+// to count. A minute more is for the bubble and the marbles to settle.
+fn Job.is_scored_if_left_alone(edit self) -> Bool {
+  var ticks = 0
+  while @final_score() is none {
+    if ticks > max_tilt + @carpenter.ticks_needed() + 1200 { return false }
+    @tick(none)
+    ticks += 1
+  }
+
+  true
+}
+
+test "a job ends if the player lets go, on any slope and however wary he is" {
+  plan = plans.all[each(0..plans.all.size)]
+  surprises = each(0, 1, 3, 10, 300)
+  var carpenter = Carpenter.new(plan.temper)
+  for i in 0..surprises {
+    carpenter = carpenter.after(if i % 2 == 0 { 1000 } else { -1000 })
+  }
+
+  expect carpenter.caution == surprises
+
+  for tilt in -max_tilt..=max_tilt by 100 {
+    var job = Job { ..Job.new(plan), carpenter, tilt }
+    expect job.is_scored_if_left_alone()
+  }
+}
+
+test "a job ends if the player lets go, wherever the bubble is" (bubble: Bubble, tilt: Tilt) {
+  for plan in plans.all {
+    var job = Job { ..Job.new(plan), bubble, tilt }
+    expect job.is_scored_if_left_alone()
+  }
 }

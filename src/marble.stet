@@ -140,9 +140,33 @@ pub fn Marble.after(self, tilt: Tilt, room: Room) -> Marble {
 
 // Where the marble ends up if the slope stays as it is.
 pub fn Marble.fate(self, tilt: Tilt, room: Room) -> Place {
+  // On a slope that doesn't change, no marble moves forever.
+  claim terminates
+  claim has_stopped(Marble { kind: @kind, place: result }, tilt, room)
+
   var marble = self
-  while not marble.is_still(tilt, room) { marble = marble.after(tilt, room) }
+  while not marble.is_still(tilt, room) {
+    invariant marble.kind == @kind
+    decreases (way_to_go(marble.place, tilt).0, way_to_go(marble.place, tilt).1)
+
+    marble = marble.after(tilt, room)
+  }
+
   marble.place
+}
+
+// The stages that a marble has yet to go through, and how much is left of this one. It slows down
+// while it rolls uphill, then heads for the low end, and then falls.
+spec fn way_to_go(place: Place, tilt: Tilt) -> (Int, Int) {
+  downhill = if tilt < 0 { -1 } else { 1 }
+  match place {
+    :rolling(_, speed) if speed * downhill < 0 => (4, speed.abs())
+    :rolling(x, speed) =>
+      (3, 2 * max((shelf_reach + 1) * per_column - x * downhill, 0) + min(speed.abs(), 1))
+    :falling(flight) if flight.sink < 0 => (2, -flight.sink)
+    :falling(flight) => (1, max(rim_depth - flight.depth, 0))
+    :potted(_, _) | :spilled(_) => (0, 0)
+  }
 }
 
 // It's in a cup, on the floor, or at rest on the wood with a grip that's enough for the slope.
