@@ -15,8 +15,29 @@ pub type Job {
   // No marble is lost or duplicated.
   claim @marbles.size == @plan.marbles.size
 
+  // Screws hold.
+  claim every method {
+    if (old self).is_fixed() { @is_fixed() and @tilt == old @tilt }
+  }
+
+  // A marble that's in a cup stays in that cup.
+  claim every method {
+    every i, one in old @marbles {
+      if one.place is :potted(_, _) { @marbles[i] == one }
+    }
+  }
+
+  // The score never comes too soon: once there is one, nothing that it's made from changes.
+  claim every method { @plan == old @plan }
+  claim every method {
+    if (old self).is_over() { @is_over() and @marbles == old @marbles }
+  }
+
 pub fn Job.new(take plan: Plan) -> Job {
   claim result.carpenter.seen.size == 0 and not result.is_fixed()
+  claim result.carpenter.temper == old plan.temper and result.carpenter.caution == 0
+  claim result.plan == old plan and result.marbles == old plan.marbles
+  claim result.tilt == 0 and result.bubble.position == 0
 
   Job {
     bubble: Bubble.new(),
@@ -43,18 +64,13 @@ pub fn Job.tick(edit self, stroke: Side?) {
       and @tilt == (was.tilt + @carpenter.adjustment()).clamp(-max_tilt, max_tilt)
   }
 
-  // Screws hold.
-  claim if was.is_fixed() { @is_fixed() and @tilt == was.tilt }
-
-  // Marbles go by the true slope, and one that's in a cup stays in that cup.
-  claim @plan == was.plan
-  claim every i, one in was.marbles { @marbles[i] == one.after(@tilt, @plan.room) }
-  claim every i, one in was.marbles {
-    if one.place is :potted(_, _) { @marbles[i] == one }
+  // After the screws he stops looking, and a stroke does nothing.
+  claim if was.is_fixed() {
+    @carpenter == was.carpenter and @bubble == was.bubble.after(was.tilt, none)
   }
 
-  // The score never comes too soon: once there is one, nothing that it's made from changes.
-  claim if was.is_over() { @is_over() and @marbles == was.marbles and @tilt == was.tilt }
+  // Marbles go by the true slope.
+  claim every i, one in was.marbles { @marbles[i] == one.after(@tilt, @plan.room) }
 
   if @is_fixed() {
     @bubble = @bubble.after(@tilt, none)  // There's nobody left to lie to.

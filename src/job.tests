@@ -121,3 +121,20 @@ test "a job ends if the player lets go, wherever the bubble is" (bubble: Bubble,
     expect job.is_scored_if_left_alone()
   }
 }
+
+test "the brackets stop the shelf at 15 degrees" {
+  side = each(Side.all)
+  var job = Job { ..Job.new(trusting), tilt: 1499 * side.sign }
+  for _ in 0..=trusting.temper.lag { job.carpenter = job.carpenter.after(1000 * side.sign) }
+  job.tick(side)
+  expect job.carpenter.adjustment() * side.sign > 1 and job.tilt == 1500 * side.sign
+}
+
+test "his late corrections go on into the start of a count" {
+  var job = Job.new(trusting)
+  job.hold(300, 50)
+  while job.carpenter.streak == 0 { job.tick(none) }
+  tilt = job.tilt
+  job.tick(none)
+  expect job.carpenter.streak == 2 and job.tilt > tilt
+}
