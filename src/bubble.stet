@@ -61,4 +61,22 @@ pub proof fn tilt_works_against_the_lie(bubble: Bubble, stroke: Side?, less: Til
   require less <= more
 
   claim bubble.after(more, stroke).position <= bubble.after(less, stroke).position
+
+  // A degree more always holds it back, unless the end of the vial is in the way.
+  claim if more - less >= 100 and bubble.after(less, stroke).position.abs() < vial_end {
+    bubble.after(more, stroke).position < bubble.after(less, stroke).position
+  }
+}
+
+// A stroke takes the bubble that way and uses breath, unless there isn't enough breath for one.
+pub proof fn strokes_cost_breath(bubble: Bubble, tilt: Tilt, side: Side) {
+  spec swum = bubble.after(tilt, side)
+  spec idle = bubble.after(tilt, none)
+
+  claim if bubble.breath < stroke_cost { swum == idle } else { swum.breath < bubble.breath }
+  claim if bubble.breath >= stroke_cost and idle.position.abs() < vial_end {
+    (swum.position - idle.position) * side.sign > 0
+  }
+
+  claim idle.breath > bubble.breath or idle.breath == full_breath
 }

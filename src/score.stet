@@ -25,6 +25,12 @@ pub fn of(marbles: [Marble], tilt: Tilt, dare: Tilt) -> Score {
   // No marble pays more than one pot and one match.
   claim result.matched <= result.potted <= marbles.size
 
+  // Each star is earned by its own rule.
+  claim result.stars()[0] == every one in marbles { one.place is :potted(_, _) }
+  claim result.stars()[1]
+    == every one in marbles { one.place is :potted(_, cup) and cup.kind == one.kind }
+  claim result.stars()[2] == (tilt >= dare or -tilt >= dare)
+
   Score {
     marbles: marbles.size,
     potted: marbles.count(one => one.place is :potted(_, _)),
