@@ -17,8 +17,27 @@ pub type App {
   pub readonly bests: List<Best>,
   stroke: Side? = none,  // the latest key since the last tick
 }
+  claim @bests.size == job_count
 
-pub fn App.new() -> App { App { bests: List.filled(job_count, Best {}) } }
+  // The job that's being played is the selected one, so its score is kept under its own number.
+  claim if @job is some(current) { current.plan == plans.all[@selected] }
+
+  // No best score ever goes down, and no job's is changed by playing another.
+  claim every method {
+    every number, was in old @bests {
+      if number == old @selected {
+        @bests[number].points >= was.points and @bests[number].stars >= was.stars
+      } else {
+        @bests[number] == was
+      }
+    }
+  }
+
+pub fn App.new() -> App {
+  claim every best in result.bests { best.points == 0 and best.stars == 0 }
+
+  App { bests: List.filled(job_count, Best {}) }
+}
 
 pub fn App.move_selection(edit self, by: Int) {
   require @job is none
@@ -52,6 +71,16 @@ pub fn App.toggle_pause(edit self) {
 }
 
 pub fn App.tick(edit self) {
+  // A finished job keeps the better points and the more stars. An unfinished one earns nothing.
+  spec was = old @bests[@selected]
+  claim @selected == old @selected
+  claim if @job is some(current) and current.final_score() is some(score) {
+    @bests[@selected].points == max(was.points, score.points())
+      and @bests[@selected].stars == max(was.stars, score.stars().count(is_earned => is_earned))
+  } else {
+    @bests == old @bests
+  }
+
   edit current = @job else return
   current.tick(@stroke.take())
   if current.final_score() is some(score) {
@@ -66,10 +95,11 @@ pub fn App.tick(edit self) {
 pub fn App.move_on(edit self) {
   if @job?.final_score() is none {
     while @job is some(current) and current.is_fixed() and current.final_score() is none { @tick() }
-  } else if @selected + 1 < job_count {
-    @selected += 1
-    @start()
   } else {
     @leave_job()
+    if @selected + 1 < job_count {
+      @selected += 1
+      @start()
+    }
   }
 }

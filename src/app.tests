@@ -1,0 +1,57 @@
+// Plays the selected job by hovering at `place` for a while, and then at the center.
+fn App.play(edit self, place: Int, ticks: Int) -> Best {
+  @start()
+  var played = 0
+  loop {
+    current = @job else panic("the menu is showing")
+    if current.final_score() is some(score) {
+      return Best { points: score.points(), stars: score.stars().count(is_earned => is_earned) }
+    }
+
+    if current.bubble.position < (if played < ticks { place } else { 0 }) - 40 { @swim(:right) }
+    @tick()
+    played += 1
+  }
+}
+
+test "each job's best score is kept under its own number" {
+  var app = App.new(), expected = List.filled(job_count, Best {})
+  for number in 0..job_count {
+    expected[number] = app.play(300, 60)
+    expect expected[number].points > 0 and app.bests == expected
+    app.leave_job()
+    app.move_selection(1)
+  }
+}
+
+test "the best points and the most stars may come from different tries" {
+  var app = App.new()
+  app.bests[0] = Best { points: 600, stars: 1 }
+  expect app.play(300, 55).points < 600 and app.bests[0] == Best { points: 600, stars: 3 }
+
+  app.bests[0] = Best { points: 10, stars: 3 }
+  timid = app.play(300, 20)
+  expect timid.stars < 3 and app.bests[0] == Best { points: timid.points, stars: 3 }
+}
+
+test "only the last key in a tick makes a stroke, and it makes only one" {
+  var app = App.new(), expected = Job.new(plans.all[0])
+  app.start()
+  app.swim(:right)
+  app.swim(:left)
+  app.tick()
+  app.tick()
+  expected.tick(:left)
+  expected.tick(none)
+  expect app.job?.bubble == expected.bubble
+}
+
+test "a stroke isn't carried over a pause, or into the next try" {
+  var app = App.new()
+  app.start()
+  app.swim(:right)
+  if each(true, false) { app.toggle_pause() } else { app.start() }
+  app.toggle_pause()
+  app.tick()
+  expect app.is_running and app.job?.bubble.position == 0
+}
