@@ -1,7 +1,112 @@
 import ./carpenter { is_centered }
+import ./plans
+import ./playing { bubble_column, columns_with, wild_game }
+
+fn rows_of(job: Job) -> List<Text> {
+  var frame = Frame.new((80, 6))
+  draw(edit frame, job)
+  frame.text().lines().map(row => copy row)
+}
+
+fn any_wild_game() -> List<Job> { wild_game(plans.all[each(0..plans.all.size)]) }
+
+// How many cells are filled in the gauge after this label.
+fn gauge_after(row: Str, label: Str) -> Int {
+  (_, some(rest)) = row.cut_text("{label} ") else panic("there's no {label}")
+  cells = rest.cut(' ').0
+  filled = cells.count("█")
+  expect cells == "█".repeat(filled) + "░".repeat(12 - filled)
+  filled
+}
 
 test "the bubble is clear of the marks exactly when it's centered" {
   for reading in -vial_end..=vial_end {
     expect ((column_of(reading) - middle_column).abs() <= band_columns) == is_centered(reading)
+  }
+}
+
+test "the vial is drawn to scale, from its left end to its right" {
+  row = rows_of(Job.new(plans.all[0]))[vial_row]
+  [left_end, left_mark, right_mark, right_end] = columns_with(row, "│") else panic("no vial")
+
+  // The bubble's body is two columns either way.
+  expect column_of(-vial_end) - 3 == left_end and column_of(vial_end) + 3 == right_end
+  expect column_of(-center_band) - 3 == left_mark and column_of(center_band) + 3 == right_mark
+  for reading in -vial_end..=vial_end {
+    expect ((column_of(reading) - middle_column) * vial_end - reading * reach).abs() < vial_end
+  }
+}
+
+test "the bubble is drawn where it is, and ▼ where it was his lag ago" {
+  game = any_wild_game()
+  for tick, job in game {
+    rows = rows_of(job)
+    expect bubble_column(rows[vial_row]) == column_of(job.bubble.position)
+
+    then = tick - job.plan.temper.lag
+    marks = columns_with(rows[vial_row - 1], "▼")
+    if then < 1 or job.is_fixed() {
+      expect marks.is_empty()
+    } else {
+      expect marks == [column_of(game[then].bubble.position)]
+    }
+  }
+}
+
+test "off center, a bubble surprises him beyond the ═══ and not within it" {
+  for job in any_wild_game() {
+    stretch = columns_with(rows_of(job)[vial_row + 1], "═")
+    expect stretch.is_empty() == job.is_fixed()
+    (some(first), some(last)) = (stretch.first(), stretch.last()) else continue
+    expect stretch.size == last - first + 1
+
+    // A cell holds some 33 readings, so those in the two end cells may go either way.
+    for reading in -vial_end..=vial_end by 10 {
+      column = column_of(reading)
+      if is_centered(reading) or column == first or column == last { continue }
+      expect job.carpenter.is_surprised_by(reading) == (column < first or column > last)
+    }
+  }
+}
+
+test "his caution and his count are shown as they are, after any number of surprises" {
+  game = any_wild_game()
+  expect game.any(job => job.carpenter.caution >= 2)
+  for job in game {
+    row = rows_of(job)[vial_row + 2]
+    (streak, needed) = (job.carpenter.streak, job.carpenter.ticks_needed())
+    expect row.starts_with(" Caution {job.carpenter.caution} ")
+    expect row.ends_with(" {streak}/{needed} centered ticks")
+    expect gauge_after(row, "Screws") == 12 * streak / needed
+  }
+}
+
+test "the breath gauge follows the bubble's breath, and its face shows when it's winded" {
+  game = any_wild_game()
+  expect game.any(job => job.bubble.is_winded())
+  for job in game {
+    rows = rows_of(job)
+    expect gauge_after(rows[vial_row + 2], "Breath") == 12 * job.bubble.breath / full_breath
+    expect rows[vial_row].contains("(x_x)") == job.bubble.is_winded()
+  }
+}
+
+test "he says what he's doing, and cries out for a moment at each surprise" {
+  game = any_wild_game()
+  for tick, job in game {
+    speech = rows_of(job)[1]
+    is_startled = job.carpenter.caution > game[max(tick - 25, 0)].carpenter.caution
+    change = job.carpenter.adjustment()
+    expect speech.contains(
+      if job.is_fixed() {
+        "Dead level"
+      } else if is_startled {
+        "Eh?!"
+      } else if change != 0 {
+        if change > 0 { "Left end's low" } else { "Right end's low" }
+      } else {
+        if is_centered(job.bubble.position) and tick > 0 { "Steady" } else { "Let's see" }
+      }
+    )
   }
 }

@@ -1,9 +1,6 @@
-import ./bubble { Side }
 import ./job { Job }
 import ./marble { column_of, room_reach, shelf_reach }
-
-// A place in the vial, and how many ticks to hover there.
-type Leg = (Int, Int)
+import ./playing { Leg }
 
 // For each job, the lies that win it, before the center is held for the screws.
 const solutions: List<List<Leg>> = [
@@ -15,25 +12,9 @@ const solutions: List<List<Leg>> = [
   [(-300, 60), (300, 70), (400, 70)],
 ]
 
-// Plays as a finger could, with under seven taps a second.
 fn play(plan: Plan, legs: [Leg]) -> Job {
-  var job = Job.new(plan), rest = 0
-  for (place, ticks) in legs {
-    for _ in 0..ticks {
-      gap = place - job.bubble.position - 2 * job.bubble.glide
-      stroke: Side? = if rest > 0 or gap.abs() <= 60 {
-        none
-      } else if gap > 0 {
-        :right
-      } else {
-        :left
-      }
-
-      rest = if stroke is none { max(rest - 1, 0) } else { 2 }
-      job.tick(stroke)
-    }
-  }
-
+  var job = Job.new(plan)
+  playing.steer(edit job, legs, _ => {})
   job
 }
 

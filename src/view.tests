@@ -1,4 +1,5 @@
 // A Session runs the view with no terminal.
+import ./playing { bubble_column }
 
 const up = "\x1b[A"
 const down = "\x1b[B"
@@ -213,4 +214,34 @@ test "holding a key down winds the bubble, and spills the marbles on the wrong s
   screen = player.screen()
   expect screen.contains("(x_x)") and screen.contains("↙")
   expect screen.lines()[20].contains("○") and not screen.lines()[19].contains("○")
+}
+
+// This goes by nothing but the screen, as a player would.
+test "after several surprises, the screws go in at the count that the screen shows" {
+  var player = Player.new(), run = 0
+  for key in [right, left, right, left] {
+    for _ in 0..8 {
+      player.press(key)
+      player.wait(1)
+    }
+
+    player.wait(25)
+  }
+
+  for _ in 0..8 {
+    player.press(right)
+    player.wait(1)
+  }
+
+  loop {
+    player.wait(1)
+    screen = player.screen()
+    rows = screen.lines()
+    run = if (bubble_column(rows[3]) - 45).abs() <= 4 { run + 1 } else { 0 }
+    caution = rows[5].words().get(1)?.to_int() else panic("there's no caution")
+    needed = 60 + 10 * caution
+    expect caution >= 3 and rows[5].ends_with(" {run}/{needed} centered ticks")
+    expect screen.count("+") == if run == needed { 2 } else { 0 }
+    if run == needed { break }
+  }
 }

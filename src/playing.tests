@@ -1,0 +1,64 @@
+// What several modules' tests share: a scripted player, and ways to read a screen.
+import ./bubble { Side }
+import ./job { Job }
+import ./plans { Plan }
+
+// A place in the vial, and how many ticks to hover there.
+pub type Leg = (Int, Int)
+
+// Plays as a finger could, with under seven taps a second, and shows `see` the job at each tick.
+pub fn steer(edit job: Job, legs: [Leg], see: fn(Job)) {
+  var rest = 0
+  for (place, ticks) in legs {
+    for _ in 0..ticks {
+      gap = place - job.bubble.position - 2 * job.bubble.glide
+      stroke: Side? = if rest > 0 or gap.abs() <= 60 {
+        none
+      } else if gap > 0 {
+        :right
+      } else {
+        :left
+      }
+
+      rest = if stroke is none { max(rest - 1, 0) } else { 2 }
+      job.tick(stroke)
+      see(job)
+    }
+  }
+}
+
+// A wild game, tick by tick from its start to its score. It tilts the shelf steeply both ways,
+// surprises the carpenter again and again, and winds the bubble.
+pub fn wild_game(plan: Plan) -> List<Job> {
+  var job = Job.new(plan), moments: List<Job> = [job]
+  for side in [Side.left, :right, :left] {
+    for _ in 0..9 {
+      job.tick(side)
+      moments.push(job)
+    }
+  }
+
+  steer(edit job, [(900, 150), (-900, 150), (0, 40)], moment => moments.push(moment))
+  while job.final_score() is none {
+    job.tick(none)
+    moments.push(job)
+  }
+
+  moments
+}
+
+// The columns in which a row of the screen has any of these characters.
+pub fn columns_with(row: Str, characters: Str) -> List<Int> {
+  wanted = characters.char_list()
+  var columns = List<Int>()
+  for column, cell in row.char_list() {
+    if wanted.has(cell) { columns.push(column) }
+  }
+
+  columns
+}
+
+// The middle of the bubble, in the vial's row. His face is in that row too, further left.
+pub fn bubble_column(row: Str) -> Int {
+  2 + (columns_with(row, "(").last() else panic("there's no bubble"))
+}
