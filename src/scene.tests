@@ -1,4 +1,36 @@
-import ./plans
+import ./marble { Room, resting }
+import ./plans { Plan }
+import ./playing { columns_with, steer, wild_game }
+
+const any_marble = "●○◉"
+
+// Each leaves one more eighth of its cell empty than the last.
+const plank_blocks = "█▇▆▅▄▃▂▁"
+
+fn frame_of(job: Job) -> Frame {
+  var frame = Frame.new((80, 24))
+  draw(edit frame, job)
+  frame
+}
+
+fn rows_of(job: Job) -> List<Text> { frame_of(job).text().lines().map(row => copy row) }
+
+fn any_plan() -> Plan { plans.all[each(0..plans.all.size)] }
+
+fn cell(rows: [Text], column: Int, row: Int) -> Char {
+  rows[row].char_list().get(middle_column + column) else ' '
+}
+
+// How many eighths of a row below the screen's top the wood starts, or none for a gap.
+fn wood_top(rows: [Text], column: Int) -> Int? {
+  for row in slope_row + 1..rim_row {
+    if plank_blocks.char_list().find(cell(rows, column, row)) is some(empty) {
+      return 8 * row + empty
+    }
+  }
+
+  none
+}
 
 test "a cup has room to show every marble of its job" {
   for plan in plans.all {
@@ -10,4 +42,114 @@ test "a cup has room to show every marble of its job" {
       expect row.starts_with("▐") and row.ends_with("▌") and row.count("●") == potted.size
     }
   }
+}
+
+test "the shelf is drawn at the true slope, with a gap at each knothole" {
+  game = wild_game(Plan { ..any_plan(), marbles: [] })
+  expect game.any(job => job.tilt > 400) and game.any(job => job.tilt < -400)
+  for job in game.filter(job => not job.is_fixed()) {
+    rows = rows_of(job)
+    for column in -shelf_reach - 1..=shelf_reach + 1 {
+      is_gap = column.abs() > shelf_reach or job.plan.room.has_knothole(column)
+      top = wood_top(rows, column)
+      expect (top is none) == is_gap
+
+      // A column is four eighths of a row wide.
+      drop = 4.0 * F64(column) * (F64(job.tilt) / 100.0).to_radians().tan()
+      if top is some(found) { expect (F64(found - 8 * shelf_row) - drop).abs() < 1.5 }
+    }
+  }
+}
+
+test "the true slope is given in degrees, and lights up the marbles that it would move" {
+  for job in wild_game(any_plan()) {
+    frame = frame_of(job)
+    size = (F64(job.tilt.abs() / 10) / 10.0).to_fixed(1)
+    arrow = ["↙", "Rolls", "↘"][job.tilt.sign() + 1]
+    expect frame.text().lines()[slope_row].words().list()[..4]
+      == ["True", "slope", "{size}°", arrow]
+
+    lit = frame.runs()[slope_row].filter(run => run.style.bold)
+    for (kind, legend) in [
+      (Kind.steel, "steel 1.0°"),
+      (:glass, "glass 2.5°"),
+      (:clay, "clay 4.5°"),
+    ] {
+      rolls = not resting(kind, 0).is_still(job.tilt, Room { cups: [] })
+      expect lit.any(run => run.text.contains(legend)) == rolls
+    }
+  }
+}
+
+test "his hand lifts the end that's going up, until the screws take its place" {
+  for job in wild_game(Plan { ..any_plan(), marbles: [] }) {
+    rows = rows_of(job)
+    lifted = rows.flat_map(row => columns_with(row, "▲")).map(column => column - middle_column)
+    change = if job.is_fixed() { 0 } else { job.carpenter.adjustment() }
+    expect lifted == if change == 0 { [] } else if change > 0 { [-17] } else { [17] }
+
+    screws = rows.flat_map(row => columns_with(row, "+")).map(column => column - middle_column)
+    expect screws.sorted() == if job.is_fixed() { [-17, 17] } else { [] }
+  }
+}
+
+test "a loose marble is drawn once, in its own column, on the wood or in the air or on the floor" {
+  plan = any_plan()
+  one = plan.marbles[each(0, 1)]
+  for job in wild_game(Plan { ..plan, marbles: [one] }) {
+    rows = rows_of(job)
+    below_legend = List.filled_by(rim_row + 1 - slope_row, i => slope_row + 1 + i)
+    [row] = below_legend.filter(row => rows[row].contains(glyph(one.kind))) else panic("not once")
+    [drawn] = columns_with(rows[row], any_marble) else panic("not once")
+    column = drawn - middle_column
+    match job.marbles[0].place {
+      :rolling(x, _) => {
+        expect column == column_of(x)
+        if wood_top(rows, column) is some(top) { expect top / 8 == row + 1 }
+      }
+      :falling(flight) => {
+        expect column == column_of(flight.x)
+        expect ((row + 1 - shelf_row) * per_row - flight.depth).abs() < per_row * 3 / 4
+      }
+      :spilled(x) => expect column == column_of(x) and row == rim_row + 1
+      :potted(_, cup) => expect column == cup.column and row == rim_row
+    }
+  }
+}
+
+test "once the slope is fixed, ▾ is over the place where the marble comes down" {
+  sign = each(-1, 1)
+  var job = Job.new(Plan { ..plans.all[0], marbles: [resting(:glass, -18 * sign)] })
+  expect columns_with(rows_of(job)[rim_row - 1], "▾").is_empty()
+  steer(edit job, [(300 * sign, 45)], _ => {})
+  while not job.is_fixed() {
+    steer(edit job, [(0, 3)], _ => {})
+  }
+
+  aims = columns_with(rows_of(job)[rim_row - 1], "▾")
+  while job.final_score() is none { job.tick(none) }
+
+  (:potted(x, _) | :spilled(x)) = job.marbles[0].place else panic("it stayed on the shelf")
+  expect x * sign > 0 and aims == [middle_column + column_of(x)]
+  expect columns_with(rows_of(job)[rim_row - 1], "▾").is_empty()
+}
+
+test "each cup is drawn around its mouth, with the name of its kind" {
+  plan = any_plan()
+  rows = rows_of(Job.new(plan))
+  cups = plan.room.cups
+  expect columns_with(rows[rim_row], "▐")
+    == cups.map(cup => middle_column + cup.column - cup.reach - 1)
+  expect columns_with(rows[rim_row], "▌")
+    == cups.map(cup => middle_column + cup.column + cup.reach + 1)
+  for cup in cups {
+    label =
+      List.filled_by(2 * cup.reach + 1, i => cell(rows, cup.column - cup.reach + i, rim_row + 1))
+    expect label.filter(letter => letter != ' ') == cup.kind.name.char_list()
+  }
+}
+
+test "a marble looks as the legend says that its kind does" {
+  expect rows_of(Job.new(plans.all[0]))[slope_row]
+    .ends_with("● steel 1.0°  ○ glass 2.5°  ◉ clay 4.5°")
 }
