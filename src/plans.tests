@@ -68,3 +68,7 @@ test "marbles start on the wood, and cups stand apart in the room" {
     expect cups[i - 1].column + cups[i - 1].reach + 1 < cups[i].column - cups[i].reach - 1
   }
 }
+
+test "a dare is a whole number of tenths, so a slope that's shown as enough is enough" {
+  expect all.all(plan => plan.dare > 0 and plan.dare % 10 == 0)
+}

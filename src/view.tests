@@ -245,3 +245,41 @@ test "after several surprises, the screws go in at the count that the screen sho
     if run == needed { break }
   }
 }
+
+test "the score on the screen has the slope that the shelf was left at" {
+  var player = Player.new()
+  player.hold(300, 30)
+  player.hold(0, 250)
+  tenths = player.job().tilt / 10
+  expect 10 < tenths < 40
+
+  rows = player.screen().lines().map(row => row.words().list().join(" "))
+  expect rows[0].ends_with("Dare: leave it 4.0° crooked")
+  expect rows[17] == "☆ {tenths / 10}.{tenths % 10}° crooked (dare 4.0°) {2 * tenths}"
+  expect rows[18] == "Score {400 + 2 * tenths}"
+}
+
+test "the menu shows each best score beside its own job, and adds them up" {
+  var player = Player.at_menu()
+  for (keys, ticks) in [(down, 60), (up, 30)] {
+    player.press(keys)
+    player.press("\r")
+    player.hold(300, ticks)
+    player.hold(0, 300)
+    player.press("m")
+  }
+
+  (first, second) = (player.app.bests[0], player.app.bests[1])
+  expect 0 < first.points < second.points
+  rows = player.screen().lines()[14..22].map(row => row.words().list().join(" "))
+  expect rows == [
+    "▸ 1. The spice shelf ★ ★ ☆ {first.points}",
+    "2. The bathroom ledge ★ ☆ ☆ {second.points}",
+    "3. The knotty plank ☆ ☆ ☆ 0",
+    "4. Grandpa's bookshelf ☆ ☆ ☆ 0",
+    "5. The trophy shelf ☆ ☆ ☆ 0",
+    "6. The Guild's mantelpiece ☆ ☆ ☆ 0",
+    "",
+    "Total {first.points + second.points}",
+  ]
+}
