@@ -36,3 +36,10 @@ test "it says so if there's no terminal" {
   Terminal.attached = false
   expect main() == 1 and Log.lines.any(line => line.contains("can't use the terminal"))
 }
+
+// A terminal sends Esc as the byte that also starts an arrow, so this needs the real input.
+test "Esc by itself goes back to the menu" {
+  run_as_written()
+  for second, keys in ["\r", "\x1b", "s", "\r", "q"] { Stdin.after(1s * (second + 1), keys) }
+  expect main() == 0 and Stdout.out.contains("Job 2 of 6")
+}

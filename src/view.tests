@@ -5,6 +5,7 @@ const up = "\x1b[A"
 const down = "\x1b[B"
 const left = "\x1b[D"
 const right = "\x1b[C"
+const escape = "\x1b"
 
 type Player { app: App, session: ui.Session }
 
@@ -282,4 +283,59 @@ test "the menu shows each best score beside its own job, and adds them up" {
     "",
     "Total {first.points + second.points}",
   ]
+}
+
+test "every key for the menu moves the pointer its own way" {
+  (key, line) = each((up, "6"), ("w", "6"), ("W", "6"), (down, "2"), ("s", "2"), ("S", "2"))
+  var player = Player.at_menu()
+  player.press(key)
+  expect player.screen().contains("▸ {line}. ") and player.screen().count("▸") == 1
+}
+
+test "m and Esc go back to the menu, from a job or from its score" {
+  var player = Player.at_menu()
+  menu_screen = player.screen()
+  player.press("\r")
+  player.press(" ")
+  player.wait(each(5, 60))
+  player.press(each("m", "M", escape))
+  expect player.screen() == menu_screen
+}
+
+test "q quits from the menu and from a job, and no other key does" {
+  var player = if each(true, false) { Player.at_menu() } else { Player.new() }
+  for key in ["a", "d", "w", "s", "p", " ", "r", "x", up, down, left, right] { player.press(key) }
+  expect not player.session.has_quit()
+  player.press(each("q", "Q"))
+  expect player.session.has_quit()
+}
+
+test "a job's keys do nothing in the menu, and the menu's do nothing in a job" {
+  var browser = Player.at_menu(), player = Player.new()
+  (menu_screen, job_screen) = (browser.screen(), player.screen())
+  for key in [escape, left, "d", "p", "r"] { browser.press(key) }
+  for key in [up, "w", "s", down, down] { player.press(key) }
+  browser.wait(5)
+  player.wait(5)
+  expect browser.screen() == menu_screen and player.screen() == job_screen
+}
+
+test "a tick is a twentieth of a second, however many keys are pressed" {
+  var player = Player.new()
+  player.press(" ")
+  for step in 0..100 {
+    player.session.advance(10ms)
+    player.press(if step / 5 % 2 == 0 { left } else { right })
+  }
+
+  expect player.job().carpenter.streak == 20
+}
+
+test "the line under the room gives the job's hint, until the screws are in" {
+  var player = Player.new()
+  expect player.screen().lines()[22].trim() == plans.all[0].hint
+  player.hold(300, 45)
+  expect not player.screen().contains("Waiting for you")
+  while not player.job().is_fixed() { player.hold(0, 1) }
+  expect player.screen().lines()[22].trim() == "The screws are in. Enter skips to the score."
 }
