@@ -98,13 +98,18 @@ pub fn Marble.after(self, tilt: Tilt, room: Room) -> Marble {
     }
   }
 
-  // Until then it falls ever faster, and never past the rims. Only a wall turns it aside.
+  // Until then it falls ever faster, and never past the rims. Either wall turns it back, and
+  // nothing else changes its sideways speed.
   claim if @place is :falling(flight) and flight.depth < rim_depth {
     result.place is :falling(next)
       and next.sink > flight.sink
       and next.depth == min(flight.depth + next.sink, rim_depth)
       and next.x == flight.x + next.speed
-      and (next.speed == flight.speed or column_of(flight.x + flight.speed).abs() > room_reach)
+      and if -room_reach <= column_of(flight.x + flight.speed) <= room_reach {
+        next.speed == flight.speed
+      } else {
+        next.speed.sign() != flight.speed.sign() or flight.speed == 0
+      }
   }
 
   // On the shelf, it moves by the speed that the slope gives it.
@@ -197,6 +202,10 @@ fn rolling_speed(speed: Int, tilt: Tilt, kind: Kind) -> Int {
   if speed.abs() < crawl_speed and tilt.abs() <= kind.grip { return 0 }
   pushed = speed - speed / 64 + tilt
   pushed.sign() * max(pushed.abs() - kind.grip / 2, 0)
+}
+
+pub proof fn rolls_alike_both_ways(speed: i32, tilt: Tilt, kind: Kind) {
+  claim rolling_speed(-Int(speed), -tilt, kind) == -rolling_speed(speed, tilt, kind)
 }
 
 fn roll(from: Int, speed: Int, tilt: Tilt, room: Room) -> Place {

@@ -31,9 +31,16 @@ test "a slow marble drops through a knothole, and a fast one jumps it" {
   expect landing_column(resting(:steel, 0), 600, room) > shelf_reach
 }
 
-test "a marble bounces off the wall" {
-  flight = Flight { x: 38 * per_column, speed: per_column, depth: 0 }
-  expect landing_column(Marble { kind: :steel, place: :falling(flight) }, 0, bare) < 38
+test "a marble bounces off either wall" {
+  sign = each(-1, 1)
+  flight = Flight { x: sign * 38 * per_column, speed: sign * per_column, depth: 0 }
+  expect sign * landing_column(Marble { kind: :steel, place: :falling(flight) }, 0, bare) < 38
+}
+
+test "a fast marble coasts on a level shelf, and a crawling one stops" {
+  sign = each(-1, 1)
+  expect 0 < sign * rolling_speed(sign * crawl_speed, 0, :steel) < crawl_speed
+  expect rolling_speed(sign * (crawl_speed - 1), 0, :steel) == 0
 }
 
 test "on any fixed slope, a marble stays in the room and stops within a minute" {
