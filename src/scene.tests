@@ -56,7 +56,14 @@ test "the shelf is drawn at the true slope, with a gap at each knothole" {
 
       // A column is four eighths of a row wide.
       drop = 4.0 * F64(column) * (F64(job.tilt) / 100.0).to_radians().tan()
-      if top is some(found) { expect (F64(found - 8 * shelf_row) - drop).abs() < 1.5 }
+      found = top else continue
+      expect (F64(found - 8 * shelf_row) - drop).abs() < 1.5
+
+      // The plank is a row thick, so what doesn't fit in its top cell hangs into the next.
+      // His fingers may cover the thinnest sliver of that.
+      (upper, lower) = (cell(rows, column, found / 8), cell(rows, column, found / 8 + 1))
+      is_under_finger = found % 8 == 1 and column.abs() is 16 | 18 and lower is '╰' | '╯'
+      expect (lower == upper or is_under_finger) == (found % 8 > 0)
     }
   }
 }
@@ -152,4 +159,17 @@ test "each cup is drawn around its mouth, with the name of its kind" {
 test "a marble looks as the legend says that its kind does" {
   expect rows_of(Job.new(plans.all[0]))[slope_row]
     .ends_with("● steel 1.0°  ○ glass 2.5°  ◉ clay 4.5°")
+}
+
+test "the screws go through the plank, at its high end and its low end" {
+  sign = each(-1, 1)
+  var job = Job.new(Plan { ..plans.all[0], marbles: [] })
+  steer(edit job, [(300 * sign, 90), (0, 300)], _ => {})
+  expect job.is_fixed() and job.tilt * sign > 500
+
+  rows = rows_of(job)
+  for end in [-17, 17] {
+    middle = 8 * shelf_row + 4 + 4 * end * job.tilt / 5730
+    expect cell(rows, end, middle / 8) == '+'
+  }
 }

@@ -339,3 +339,18 @@ test "the line under the room gives the job's hint, until the screws are in" {
   while not player.job().is_fixed() { player.hold(0, 1) }
   expect player.screen().lines()[22].trim() == "The screws are in. Enter skips to the score."
 }
+
+const menu_picture: [u8] = embed "screens/menu.txt"
+const waiting_picture: [u8] = embed "screens/waiting.txt"
+const score_picture: [u8] = embed "screens/score.txt"
+
+// Nothing moves in these pictures, so a change to the physics leaves them as they are.
+test "the menu, a job that's waiting and a score are laid out as pictured" {
+  var player = Player.at_menu()
+  expect player.screen().lines() == menu_picture.utf8_lossy().lines()
+  for key in [down, down, "\r"] { player.press(key) }
+  expect player.screen().lines() == waiting_picture.utf8_lossy().lines()
+  player.press(" ")
+  player.wait(70)
+  expect player.screen().lines() == score_picture.utf8_lossy().lines()
+}
