@@ -33,6 +33,11 @@ pub type App {
     }
   }
 
+  // Only a finished job changes a best score.
+  claim every method {
+    @bests == old @bests or (@job is some(current) and current.is_over())
+  }
+
 pub fn App.new() -> App {
   claim every best in result.bests { best.points == 0 and best.stars == 0 }
 
