@@ -69,6 +69,21 @@ test "off center, a bubble surprises him beyond the ═══ and not within it"
   }
 }
 
+test "steady tapping surprises the jumpy carpenter, but not while the bubble is over the ═══" {
+  side = each(bubble.Side.all)
+  var job = Job.new(plans.all[4])
+  for tick in 0..60 {
+    stretch = columns_with(rows_of(job)[vial_row + 1], "═")
+    caution = job.carpenter.caution
+    job.tick(if tick % 3 == 0 { side } else { none })
+    if stretch.has(bubble_column(rows_of(job)[vial_row])) {
+      expect job.carpenter.caution == caution
+    }
+  }
+
+  expect job.carpenter.caution > 0
+}
+
 test "his caution and his count are shown as they are, after any number of surprises" {
   game = any_wild_game()
   expect game.any(job => job.carpenter.caution >= 2)
