@@ -1,6 +1,6 @@
 // Draws the top of the screen: the carpenter's face, and the level that he's peering at.
 import extra/tui { Frame, Style }
-import ./bubble { Bubble, full_breath, vial_end }
+import ./bubble { Bubble, Reading, full_breath, vial_end }
 import ./carpenter { Carpenter, center_band }
 import ./job { Job }
 import ./paint { bold, brass, chalk, danger, gauge, ink, shadow, skin, spirit, wall, water }
@@ -81,11 +81,27 @@ fn draw_beliefs(edit frame: Frame, carpenter: Carpenter) {
     frame.put(column_of(reading), vial_row - 1, "▼", bold(skin))
   }
 
+  (first, last) = safe_columns(carpenter)
+  for column in first..=last { frame.put(column, vial_row + 1, "═", bold(skin)) }
+}
+
+// The first and last of the columns in which every reading is one that he expects.
+fn safe_columns(carpenter: Carpenter) -> (Int, Int) {
+  // A bubble that's drawn in one of them never surprises him.
+  claim every reading: Reading {
+    if result.0 <= column_of(reading) <= result.1 { not carpenter.is_surprised_by(reading) }
+  }
+
+  // One that's off center always does, if it's more than a column beyond them.
+  claim every reading: Reading {
+    result.0 - 1 <= column_of(reading) <= result.1 + 1
+      or reading.abs() <= center_band
+      or carpenter.is_surprised_by(reading)
+  }
+
   low = (carpenter.expected - carpenter.temper.tolerance).clamp(-vial_end, vial_end)
   high = (carpenter.expected + carpenter.temper.tolerance).clamp(-vial_end, vial_end)
-  for column in column_of(low)..=column_of(high) {
-    frame.put(column, vial_row + 1, "═", bold(skin))
-  }
+  (column_of(low), column_of(high))
 }
 
 fn draw_bubble(edit frame: Frame, bubble: Bubble) {
