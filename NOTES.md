@@ -18,7 +18,7 @@
 - The shelf turns about its middle, and its brackets stop it at 15° either way.
 - Only the last key in a tick makes a stroke. A stroke without enough breath does nothing, and nor does one after the screws.
 - He expects his own adjustments to bring the bubble back, so a bubble that holds still against them can surprise him. After a surprise, he expects the reading that caused it.
-- A cell of the vial holds some 33 readings, so a bubble over either end cell of `═══` may or may not surprise him.
+- A cell of the vial holds some 33 readings, so a bubble in the cell just beyond either end of `═══` may or may not surprise him.
 - His late corrections go on into the start of a count.
 - Caution never wears off during a job, and has no limit. However cautious he is, he still corrects a bubble that's off center.
 - Marbles pass one another on the shelf, and bounce off the room's walls. One that misses every cup, or stays on the shelf, scores nothing.

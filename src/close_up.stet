@@ -99,9 +99,11 @@ fn safe_columns(carpenter: Carpenter) -> (Int, Int) {
       or carpenter.is_surprised_by(reading)
   }
 
-  low = (carpenter.expected - carpenter.temper.tolerance).clamp(-vial_end, vial_end)
-  high = (carpenter.expected + carpenter.temper.tolerance).clamp(-vial_end, vial_end)
-  (column_of(low), column_of(high))
+  low = carpenter.expected - carpenter.temper.tolerance
+  high = carpenter.expected + carpenter.temper.tolerance
+  first = if low > -vial_end { column_of(low - 1) + 1 } else { column_of(-vial_end) }
+  last = if high < vial_end { column_of(high + 1) - 1 } else { column_of(vial_end) }
+  (first, last)
 }
 
 fn draw_bubble(edit frame: Frame, bubble: Bubble) {

@@ -60,10 +60,10 @@ test "off center, a bubble surprises him beyond the ═══ and not within it"
     (some(first), some(last)) = (stretch.first(), stretch.last()) else continue
     expect stretch.size == last - first + 1
 
-    // A cell holds some 33 readings, so those in the two end cells may go either way.
+    // A cell holds some 33 readings, so those in the next cell at each end may go either way.
     for reading in -vial_end..=vial_end by 10 {
       column = column_of(reading)
-      if is_centered(reading) or column == first or column == last { continue }
+      if is_centered(reading) or column == first - 1 or column == last + 1 { continue }
       expect job.carpenter.is_surprised_by(reading) == (column < first or column > last)
     }
   }

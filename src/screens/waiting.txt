@@ -2,7 +2,7 @@
    ▄███▄▖    “Let's see what the bubble says.”
   ( o o )   ╭─────────────────────────┬─────────────┬─────────────────────────╮
   ( ╭┴╮ )   │                         │    (o.o)    │                         │
-   ╰─-─╯    ╰────────────────────────═════════════════────────────────────────╯
+   ╰─-─╯    ╰─────────────────────────═══════════════─────────────────────────╯
  Caution 0   Breath ████████████   Screws ░░░░░░░░░░░░ 0/70 centered ticks
 
  True slope  0.0°         Rolls past  ● steel 1.0°  ○ glass 2.5°  ◉ clay 4.5°
