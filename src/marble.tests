@@ -43,6 +43,14 @@ test "a fast marble coasts on a level shelf, and a crawling one stops" {
   expect rolling_speed(sign * (crawl_speed - 1), 0, :steel) == 0
 }
 
+test "a marble that would stop short of the end isn't lost by raising that end" {
+  sign = each(-1, 1)
+  raised = each(0, 100, 101, 110)
+  crawling = Marble { kind: :steel, place: :rolling(sign * 732_000, sign * 1999) }
+  (:rolling(x, _) | :spilled(x)) = crawling.fate(-sign * raised, bare) else panic("it's in a cup")
+  expect sign * column_of(x) <= shelf_reach
+}
+
 test "on any fixed slope, a marble stays in the room and stops within a minute" {
   kind = each(Kind.all)
   speed = each(0, crawl_speed, 30_000, 96_000)
