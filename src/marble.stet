@@ -208,6 +208,17 @@ pub proof fn rolls_alike_both_ways(speed: i32, tilt: Tilt, kind: Kind) {
   claim rolling_speed(-Int(speed), -tilt, kind) == -rolling_speed(speed, tilt, kind)
 }
 
+// Raising an end never helps a marble toward it, and a degree more always holds back one that's
+// moving.
+pub proof fn slope_steers_marbles(speed: i32, kind: Kind, less: Tilt, more: Tilt) {
+  require less <= more
+
+  claim rolling_speed(speed, less, kind) <= rolling_speed(speed, more, kind)
+  claim if more - less >= 100 and rolling_speed(speed, less, kind) != 0 {
+    rolling_speed(speed, less, kind) < rolling_speed(speed, more, kind)
+  }
+}
+
 fn roll(from: Int, speed: Int, tilt: Tilt, room: Room) -> Place {
   x = from + speed
   column = column_of(x)
