@@ -21,6 +21,7 @@
 - A cell of the vial holds some 33 readings, so a bubble in the cell just beyond either end of `═══` may or may not surprise him.
 - His late corrections go on into the start of a count.
 - Caution never wears off during a job, and has no limit. However cautious he is, he still corrects a bubble that's off center.
+- "Rolls past" is the slope that starts a marble. One that's doing a column a second or more rolls on over gentler slopes. A slower one stops at once, unless it's going down a slope that would start it.
 - Marbles pass one another on the shelf, and bounce off the room's walls. One that misses every cup, or stays on the shelf, scores nothing.
 - All six jobs are open from the start. Each keeps its best points and its most stars until the player quits, and nothing is saved.
 - A terminal that's too small pauses the job.

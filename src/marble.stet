@@ -14,7 +14,7 @@ pub const rim_depth = 8 * per_row
 
 const gravity = 50
 
-// A marble that's slower than this stops, unless the slope is steeper than its grip.
+// A marble that's slower than this stops, unless it's going down a slope that beats its grip.
 const crawl_speed = 2000
 
 // A marble that's at least this fast jumps a knothole.
@@ -199,8 +199,10 @@ fn rolling_speed(speed: Int, tilt: Tilt, kind: Kind) -> Int {
   claim if tilt <= 0 { result <= max(speed, 0) }
   claim if tilt >= 0 { result >= min(speed, 0) }
 
-  if speed.abs() < crawl_speed and tilt.abs() <= kind.grip { return 0 }
-  pushed = speed - speed / 64 + tilt
+  is_crawling = speed.abs() < crawl_speed
+  if is_crawling and tilt.abs() <= kind.grip { return 0 }
+  kept = if is_crawling and speed.sign() != tilt.sign() { 0 } else { speed - speed / 64 }
+  pushed = kept + tilt
   pushed.sign() * max(pushed.abs() - kind.grip / 2, 0)
 }
 
