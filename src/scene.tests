@@ -60,10 +60,8 @@ test "the shelf is drawn at the true slope, with a gap at each knothole" {
       expect (F64(found - 8 * shelf_row) - drop).abs() < 1.5
 
       // The plank is a row thick, so what doesn't fit in its top cell hangs into the next.
-      // His fingers may cover the thinnest sliver of that.
       (upper, lower) = (cell(rows, column, found / 8), cell(rows, column, found / 8 + 1))
-      is_under_finger = found % 8 == 1 and column.abs() is 16 | 18 and lower is '╰' | '╯'
-      expect (lower == upper or is_under_finger) == (found % 8 > 0)
+      expect (lower == upper) == (found % 8 > 0)
     }
   }
 }
