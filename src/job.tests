@@ -18,6 +18,9 @@ fn Job.hold(edit self, place: Int, ticks: Int) {
   }
 }
 
+// For other modules' tests, which can't set a job's slope themselves.
+pub fn tilted(job: Job, tilt: Tilt) -> Job { Job { ..job, tilt } }
+
 test "an honest bubble gets a level shelf, after exactly the ticks he asked for" {
   var job = Job.new(trusting)
   for _ in 0..59 { job.tick(none) }

@@ -1,3 +1,5 @@
+import ./bubble { max_tilt }
+import ./job { tilted }
 import ./marble { Room, resting }
 import ./plans { Plan }
 import ./playing { columns_with, steer, wild_game }
@@ -44,10 +46,11 @@ test "a cup has room to show every marble of its job" {
   }
 }
 
-test "the shelf is drawn at the true slope, with a gap at each knothole" {
+test "the shelf is drawn whole at every slope, with a gap at each knothole" {
   game = wild_game(Plan { ..any_plan(), marbles: [] })
   expect game.any(job => job.tilt > 400) and game.any(job => job.tilt < -400)
-  for job in game.filter(job => not job.is_fixed()) {
+  every_slope = List.filled_by(2 * max_tilt + 1, i => tilted(game[0], i - max_tilt))
+  for job in game.filter(job => not job.is_fixed()) + every_slope {
     rows = rows_of(job)
     for column in -shelf_reach - 1..=shelf_reach + 1 {
       is_gap = column.abs() > shelf_reach or job.plan.room.has_knothole(column)
