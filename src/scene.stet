@@ -68,14 +68,14 @@ fn draw_shelf(edit frame: Frame, job: Job) {
   }
 
   for end in [1 - shelf_reach, shelf_reach - 1] {
-    top = plank_top(end, job.tilt)
     if job.is_fixed() {
       screw = Style { color: chalk, background: wood, bold: true }
-      frame.put(middle_column + end, (top + 4) / 8, "+", screw)
+      frame.put(middle_column + end, (plank_top(end, job.tilt) + 4) / 8, "+", screw)
     } else {
       is_raising = job.carpenter.adjustment() * end < 0
       hand = if is_raising { "╰▲╯" } else { "╰─╯" }
-      frame.put(middle_column + end - 1, (top + 7) / 8 + 1, hand, ink(skin))
+      lowest = max(plank_top(end - 1, job.tilt), plank_top(end + 1, job.tilt))
+      frame.put(middle_column + end - 1, (lowest + 7) / 8 + 1, hand, ink(skin))
     }
   }
 }
