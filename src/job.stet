@@ -15,6 +15,24 @@ pub type Job {
   // No marble is lost or duplicated.
   claim @marbles.size == @plan.marbles.size
 
+  // He learns of nothing but the bubble, and nothing moves the shelf but his adjustment.
+  claim every method {
+    if @carpenter == old @carpenter {
+      @tilt == old @tilt
+    } else {
+      not (old self).is_fixed()
+        and @carpenter == (old @carpenter).after(@bubble.position)
+        and @tilt == (old @tilt + @carpenter.adjustment()).clamp(-max_tilt, max_tilt)
+    }
+  }
+
+  // Nothing moves a marble but the true slope.
+  claim every method {
+    every i, one in old @marbles {
+      @marbles[i] == one or @marbles[i] == one.after(@tilt, @plan.room)
+    }
+  }
+
   // Screws hold.
   claim every method {
     if (old self).is_fixed() { @is_fixed() and @tilt == old @tilt }
