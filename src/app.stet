@@ -62,16 +62,22 @@ pub fn App.leave_job(edit self) {
 }
 
 pub fn App.swim(edit self, side: Side) {
+  claim @job == old @job
+
   @stroke = side
   @is_running = true
 }
 
 pub fn App.pause(edit self) {
+  claim @job == old @job
+
   @stroke = none
   @is_running = false
 }
 
 pub fn App.toggle_pause(edit self) {
+  claim @job == old @job
+
   if @is_running { @pause() } else { @is_running = true }
 }
 
