@@ -106,6 +106,16 @@ test "the breath gauge follows the bubble's breath, and its face shows when it's
   }
 }
 
+test "the bubble faces the way of a stroke for four ticks" {
+  (side, face) = each((bubble.Side.left, "(<< )"), (bubble.Side.right, "( >>)"))
+  var job = Job.new(plans.all[0])
+  job.tick(side)
+  for tick in 0..6 {
+    expect rows_of(job)[vial_row].contains(if tick < 4 { face } else { "(o.o)" })
+    job.tick(none)
+  }
+}
+
 test "he says what he's doing, and cries out for a moment at each surprise" {
   game = any_wild_game()
   for tick, job in game {

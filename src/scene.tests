@@ -46,6 +46,21 @@ test "a cup has room to show every marble of its job" {
   }
 }
 
+test "marbles in a cup stand apart for as long as there's room" {
+  (count, picture) = each((1, "▐  ●  ▌"), (2, "▐ ● ● ▌"), (3, "▐● ● ●▌"), (4, "▐ ●●●●▌"))
+  cup = Cup { column: 0, reach: 2, kind: :steel }
+  var frame = Frame.new((80, 24))
+  draw_cup(edit frame, cup, List.filled(count, Marble { kind: :steel, place: :potted(0, cup) }))
+  expect frame.text().lines()[rim_row].trim() == picture
+}
+
+test "the plank's underside is drawn in reverse, so that it joins the wood above it" {
+  frame = frame_of(tilted(Job.new(plans.all[0]), each(-300, 300)))
+  (row, is_underside) = each((shelf_row - 1, false), (shelf_row + 1, true))
+  planks = frame.runs()[row].filter(run => not columns_with(run.text, plank_blocks).is_empty())
+  expect not planks.is_empty() and planks.all(run => run.style.reverse == is_underside)
+}
+
 test "the shelf is drawn whole at every slope, with a gap at each knothole" {
   game = wild_game(Plan { ..any_plan(), marbles: [] })
   expect game.any(job => job.tilt > 400) and game.any(job => job.tilt < -400)
