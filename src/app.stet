@@ -92,6 +92,13 @@ pub fn App.tick(edit self) {
     @bests == old @bests
   }
 
+  // Until the screws, a tick is one move of the bubble, by the player's stroke, and one reading.
+  claim if (old @job) is some(earlier) and not earlier.is_fixed() {
+    @job is some(current)
+      and current.bubble == earlier.bubble.after(earlier.tilt, old @stroke)
+      and current.carpenter == earlier.carpenter.after(current.bubble.position)
+  }
+
   edit current = @job else return
   current.tick(@stroke.take())
   if current.final_score() is some(score) {
