@@ -3,6 +3,8 @@
 ## Open questions about the spec
 - Does a surprise change the number of centered ticks that he waits for? Here it does, but a centered reading never surprises him, so the number can't change during a count.
 - Do marbles that are still rolling when the screws go in count? Here they do: they run on down the fixed shelf, and the job is scored once they've stopped.
+- Should the first job be won by just holding → down? Here that earns three stars, although it winds the bubble and startles him. The alternative is a narrower cup, or a higher price for a surprise.
+- Should marbles that stop in the same cell be drawn side by side? Here one hides the other, on the shelf or the floor. It doesn't affect the score.
 
 ## Rules that must always hold
 1. The carpenter goes only by the readings he has seen. He never peeks at the true slope or the marbles.
@@ -14,7 +16,7 @@
 7. Every job can be won outright, and every job ends if I stop swimming.
 
 ## Other rules
-- The shelf starts level, and a job's clock starts at the first stroke.
+- The shelf starts level, and a job's clock starts at the first stroke, or at the pause key.
 - The shelf turns about its middle, and its brackets stop it at 15° either way.
 - Only the last key in a tick makes a stroke. A stroke without enough breath does nothing, and nor does one after the screws.
 - He expects his own adjustments to bring the bubble back, so a bubble that holds still against them can surprise him. After a surprise, he expects the reading that caused it.
@@ -24,4 +26,5 @@
 - "Rolls past" is the slope that starts a marble. One that's doing a column a second or more rolls on over gentler slopes. A slower one stops at once, unless it's going down a slope that would start it.
 - Marbles pass one another on the shelf, and bounce off the room's walls. One that misses every cup, or stays on the shelf, scores nothing.
 - All six jobs are open from the start. Each keeps its best points and its most stars until the player quits, and nothing is saved.
-- A terminal that's too small pauses the job.
+- A terminal that's too small pauses the job. The keys to retry, move on and leave still work.
+- Ctrl-Z stops the clock, and it runs again as soon as the game is back.
