@@ -1,5 +1,5 @@
 // A Session runs the view with no terminal.
-import ./playing { bubble_column }
+import ./playing { bubble_column, columns_with }
 
 const up = "\x1b[A"
 const down = "\x1b[B"
@@ -353,4 +353,81 @@ test "the menu, a job that's waiting and a score are laid out as pictured" {
   player.press(" ")
   player.wait(70)
   expect player.screen().lines() == score_picture.utf8_lossy().lines()
+}
+
+// A player who has opened this job, counting from 1.
+fn Player.at_job(number: Int) -> Player {
+  var player = Player.at_menu()
+  for _ in 1..number { player.press(down) }
+  player.press("\r")
+  player
+}
+
+// Taps a key this many times, on the next tick and then once in every `period` ticks.
+fn Player.tap(edit self, key: Str, times: Int, period: Int) {
+  for _ in 0..times {
+    @press(key)
+    @wait(period)
+  }
+}
+
+fn Player.wait_for_score(edit self) -> Int {
+  loop {
+    if @job().final_score() is some(score) { return score.points() }
+    @wait(1)
+  }
+}
+
+// The marbles in these rows of the screen, from left to right, each with its column from the
+// middle.
+fn marbles_in(rows: [Str]) -> Text {
+  found = rows.flat_map(row => columns_with(row, "●○◉").map(at => (at - 40, row.char_list()[at])))
+  found.sorted().map(((column, symbol)) => "{symbol} {column}").join(", ")
+}
+
+fn Player.shelf(edit self) -> Text { marbles_in(@screen().lines()[8..15]) }
+
+fn Player.floor(edit self) -> Text { marbles_in(@screen().lines()[20..21]) }
+
+test "two marbles that stop in one column of the shelf are seen in play, paused and at the score" {
+  var player = Player.at_job(4)
+  player.tap(left, times: 5, period: 2)
+  player.wait(175)
+  player.press("p")
+  expect player.screen().contains("Waiting for you") and player.shelf() == "◉ -13, ○ -12, ○ -9"
+  player.press("p")
+  while player.job().final_score() is none {
+    player.wait(1)
+    expect player.shelf() == "◉ -13, ○ -12, ○ -9"
+  }
+
+  expect player.wait_for_score() == 216
+}
+
+test "a marble that shares the shelf's last column is drawn further in" {
+  var player = Player.at_job(6)
+  player.tap(right, times: 7, period: 5)
+  expect player.wait_for_score() == 308
+  expect player.shelf() == "◉ 17, ○ 18" and player.floor() == "● 27"
+}
+
+test "a spilled marble isn't drawn in a column where another has stopped" {
+  var player = Player.at_job(3)
+  player.tap(right, times: 9, period: 1)
+  expect player.wait_for_score() == 8
+  expect player.floor() == "○ 25, ● 26, ● 27"
+}
+
+test "a spilled marble isn't drawn on a cup's name" {
+  var player = Player.at_job(2)
+  while not player.job().is_fixed() { player.tap(right, times: 1, period: 2) }
+  expect player.wait_for_score() == 388
+  expect player.floor() == "◉ 32, ● 33"
+}
+
+test "of two columns that are equally near, a marble is drawn in the one nearer the middle" {
+  var player = Player.at_job(1)
+  player.tap(left, times: 7, period: 1)
+  expect player.wait_for_score() == 8
+  expect player.floor() == "○ -23, ○ -22"
 }
