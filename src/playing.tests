@@ -1,6 +1,7 @@
 // What several modules' tests share: a scripted player, and ways to read a screen.
 import ./bubble { Side }
 import ./job { Job }
+import ./marble { Kind, Marble, Place, Room, per_column, room_reach, shelf_reach }
 import ./plans { Plan }
 
 // A place in the vial, and how many ticks to hover there.
@@ -45,6 +46,33 @@ pub fn wild_game(plan: Plan) -> List<Job> {
   }
 
   moments
+}
+
+type Offset = Int where -2 <= it <= 2
+
+// Marbles that have stopped close together. Each has a kind, is some columns from the middle of the
+// pile, is a little off the middle of its column, and may be on the floor.
+pub type Pile = List<(Kind, Offset, i8, Bool)> where it.size <= 12
+
+// The marbles of a pile that's around this column, less any that couldn't have stopped where it is.
+pub fn pile_at(middle: Int, pile: Pile, room: Room) -> List<Marble> {
+  var marbles = List<Marble>()
+  for (kind, offset, nudge, is_spilled) in pile {
+    column = middle + offset
+    x = column * per_column + Int(nudge) * per_column / 256
+    place: Place = if is_spilled { :spilled(x) } else { :rolling(x, 0) }
+    if can_lie_at(column, is_spilled, room) { marbles.push(Marble { kind, place }) }
+  }
+
+  marbles
+}
+
+pub fn can_lie_at(column: Int, is_spilled: Bool, room: Room) -> Bool {
+  if is_spilled {
+    column.abs() <= room_reach and room.cups.all(cup => (column - cup.column).abs() > cup.reach)
+  } else {
+    column.abs() <= shelf_reach and room.knotholes.all(hole => (column - hole).abs() > 1)
+  }
 }
 
 // The columns in which a row of the screen has any of these characters.

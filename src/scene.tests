@@ -1,8 +1,8 @@
 import ./bubble { max_tilt }
 import ./job { tilted }
-import ./marble { Room, resting }
+import ./marble { Room, resting, room_reach }
 import ./plans { Plan }
-import ./playing { columns_with, steer, wild_game }
+import ./playing { Pile, can_lie_at, columns_with, pile_at, steer, wild_game }
 
 const any_marble = "●○◉"
 
@@ -136,6 +136,57 @@ test "a loose marble is drawn once, in its own column, on the wood or in the air
       }
       :spilled(x) => expect column == column_of(x) and row == rim_row + 1
       :potted(_, cup) => expect column == cup.column and row == rim_row
+    }
+  }
+}
+
+// A slow model of one surface: the columns in which its marbles at rest are drawn.
+fn model_columns(true_columns: [Int], is_spilled: Bool, room: Room) -> List<Int> {
+  var drawn = List<Int>()
+  for i, own in true_columns {
+    var choices = List<Int>()
+    if not true_columns[..i].has(own) { choices.push(own) }
+    inward = if own < 0 { 1 } else { -1 }
+    for distance in 1..=2 * room_reach {
+      for column in [own + distance * inward, own - distance * inward] {
+        is_taken = true_columns.has(column) or drawn.has(column)
+        if can_lie_at(column, is_spilled, room) and not is_taken { choices.push(column) }
+      }
+    }
+
+    drawn.push(choices[0])
+  }
+
+  drawn
+}
+
+type JobNumber = Int where 0 <= it < plans.all.size
+
+test "marbles at rest are drawn where the model puts them" (
+  number: JobNumber,
+  pile: Pile,
+  tilt: Tilt,
+) {
+  plan = plans.all[number]
+  for middle in -room_reach..=room_reach {
+    marbles = pile_at(middle, pile, plan.room)
+    rows = rows_of(tilted(Job.new(Plan { ..plan, marbles }), tilt))
+    for is_spilled in [false, true] {
+      here = marbles.filter(one => (one.place is :spilled(_)) == is_spilled)
+      true_columns = here.map(one => {
+        (:rolling(x, _) | :spilled(x)) = one.place else panic("it isn't at rest")
+        column_of(x)
+      })
+
+      for i, column in model_columns(true_columns, is_spilled, plan.room) {
+        row = if is_spilled {
+          rim_row + 1
+        } else {
+          (wood_top(rows, column) else panic("no wood")) / 8 - 1
+        }
+
+        expect "{cell(rows, column, row)}" == glyph(here[i].kind)
+      }
     }
   }
 }

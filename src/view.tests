@@ -1,5 +1,9 @@
 // A Session runs the view with no terminal.
-import ./playing { bubble_column, columns_with }
+import ./bubble { Tilt }
+import ./job { tilted }
+import ./marble { room_reach }
+import ./plans { Plan }
+import ./playing { Pile, bubble_column, columns_with, pile_at }
 
 const up = "\x1b[A"
 const down = "\x1b[B"
@@ -430,4 +434,52 @@ test "of two columns that are equally near, a marble is drawn in the one nearer 
   player.tap(left, times: 7, period: 1)
   expect player.wait_for_score() == 8
   expect player.floor() == "○ -23, ○ -22"
+}
+
+type JobNumber = Int where 0 <= it < plans.all.size
+type Column = Int where -room_reach <= it <= room_reach
+type Phase = playing | paused | scored
+
+fn screen_at(phase: Phase, plan: Plan, tilt: Tilt) -> Text {
+  var current = Job.new(plan), app = App.new(), frame = Frame.new((80, 24))
+  if phase == :playing { app.toggle_pause() }
+  while phase == :scored and current.final_score() is none { current.tick(none) }
+
+  // Every marble holds on a slope of a degree, as it has to for a score.
+  draw_job(edit frame, tilted(current, if phase == :scored { tilt / 15 } else { tilt }), app)
+  frame.text()
+}
+
+// This goes by the whole screen, so it also catches a message that's drawn over a marble.
+test "every marble at rest is seen, on the wood or on the open floor" (
+  number: JobNumber,
+  middle: Column,
+  pile: Pile,
+  tilt: Tilt,
+  phase: Phase,
+) {
+  plan = plans.all[number]
+  bare_screen = screen_at(phase, Plan { ..plan, marbles: [] }, tilt)
+  bare = bare_screen.lines().map(row => row.pad_end(80).char_list())
+  marbles = pile_at(middle, pile, plan.room)
+  screen = screen_at(phase, Plan { ..plan, marbles }, tilt)
+  rows = screen.lines()
+  expect screen.contains("Waiting for you") == (phase == :paused)
+  expect screen.contains("Score") == (phase == :scored)
+  for kind, symbol in ["●", "○", "◉"] {
+    alike = marbles.filter(one => Int(one.kind) == kind)
+    expect rows[8..15].join("").count(symbol) == alike.count(one => one.place is :rolling(_, _))
+    expect rows[20].count(symbol) == alike.count(one => one.place is :spilled(_))
+  }
+
+  for row in 8..15 {
+    for at in columns_with(rows[row], "●○◉") {
+      expect "█▇▆▅▄▃▂▁+".char_list().has(bare[row + 1][at])
+    }
+  }
+
+  for at in columns_with(rows[20], "●○◉") {
+    expect (at - 40).abs() <= room_reach
+    expect plan.room.cups.all(cup => (at - 40 - cup.column).abs() > cup.reach)
+  }
 }
