@@ -4,7 +4,6 @@
 - Does a surprise change the number of centered ticks that he waits for? Here it does, but a centered reading never surprises him, so the number can't change during a count.
 - Do marbles that are still rolling when the screws go in count? Here they do: they run on down the fixed shelf, and the job is scored once they've stopped.
 - Should the first job be won by just holding → down? Here that earns three stars, although it winds the bubble and startles him. The alternative is a narrower cup, or a higher price for a surprise.
-- Should marbles that stop in the same cell be drawn side by side? Here one hides the other, on the shelf or the floor. It doesn't affect the score.
 
 ## Rules that must always hold
 1. The carpenter goes only by the readings he has seen. He never peeks at the true slope or the marbles.
@@ -14,6 +13,8 @@
 5. Marbles obey the true slope, whatever the bubble says.
 6. A marble is potted once: it stays in its cup, and is scored once.
 7. Every job can be won outright, and every job ends if I stop swimming.
+8. No marble at rest hides another at rest, and none is drawn over a knothole, past an end of the shelf, outside the room or on a cup's name.
+9. Where a marble is drawn never changes how it rolls, where it lands or what it scores.
 
 ## Other rules
 - The shelf starts level, and a job's clock starts at the first stroke, or at the pause key.
@@ -25,6 +26,9 @@
 - Caution never wears off during a job, and has no limit. However cautious he is, he still corrects a bubble that's off center.
 - "Rolls past" is the slope that starts a marble. One that's doing a column a second or more rolls on over gentler slopes. A slower one stops at once, unless it's going down a slope that would start it.
 - Marbles pass one another on the shelf, and bounce off the room's walls. One that misses every cup, or stays on the shelf, scores nothing.
+- A marble is at rest if it's on the floor, or on the shelf with no speed. Of those at rest in one column of the shelf, or of the floor, the one that started furthest left is drawn there. The others, in the same order, are each drawn in the nearest free column. A tie goes to the one nearer the middle of the room, and then to the left one.
+- A column is free if no marble is at rest in it or has been moved to it. On the shelf it needs wood, which the marble sits on. On the floor it's inside the room, and not under a cup's mouth.
+- A moving marble is drawn in its true column. While it shares a cell with another, the one that started further right is seen.
 - All six jobs are open from the start. Each keeps its best points and its most stars until the player quits, and nothing is saved.
 - A terminal that's too small pauses the job. The keys to retry, move on and leave still work.
 - Ctrl-Z stops the clock, and it runs again as soon as the game is back.

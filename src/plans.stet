@@ -8,8 +8,8 @@ pub data Plan {
   hint: Text,
   temper: Temper,
   room: Room,
-  marbles: List<Marble>,
-  dare: Tilt,  // how crooked the shelf has to be left, for a star
+  marbles: List<Marble>,  // from left to right
+  dare: Tilt,             // how crooked the shelf has to be left, for a star
 }
 
 pub const all: List<Plan> = [

@@ -69,6 +69,15 @@ test "marbles start on the wood, and cups stand apart in the room" {
   }
 }
 
+test "marbles are listed from left to right, which decides who keeps a column that they share" {
+  starts = all[each(0..all.size)].marbles.map(one => {
+    :rolling(x, _) = one.place else panic("it doesn't start on the shelf")
+    x
+  })
+
+  expect starts.is_sorted()
+}
+
 test "a dare is a whole number of tenths, so a slope that's shown as enough is enough" {
   expect all.all(plan => plan.dare > 0 and plan.dare % 10 == 0)
 }

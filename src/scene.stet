@@ -4,6 +4,7 @@ import ./bubble { Tilt }
 import ./job { Job }
 import ./marble { Cup, Kind, Marble, column_of, per_column, per_row, shelf_reach, surface_depth }
 import ./paint { bold, brass, chalk, degrees, faint, ink, shadow, skin, stage_columns, water, wood }
+import ./spread
 
 const middle_column = stage_columns / 2
 const slope_row = 7
@@ -32,7 +33,7 @@ pub fn draw(edit frame: Frame, job: Job) {
   frame.put(0, rim_row + 2, "▀".repeat(stage_columns), ink(faint))
   for cup in job.plan.room.cups { draw_cup(edit frame, cup, job.marbles) }
   for one in job.marbles { draw_aim(edit frame, one, job) }
-  for one in job.marbles { draw_marble(edit frame, one, job.tilt) }
+  for one in spread.apart(job.marbles, job.plan.room) { draw_marble(edit frame, one, job.tilt) }
 }
 
 // Says what the slope is, and lights up the kinds of marble that it's enough to move.
