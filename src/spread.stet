@@ -6,8 +6,40 @@ data Spot { surface: Surface, column: Int }
 
 // The marbles as they're drawn. These are copies for the picture, and the job keeps the true ones.
 pub fn apart(marbles: [Marble], room: Room) -> List<Marble> {
+  // Each keeps its kind, and one that's at rest stays on its own surface.
+  claim result.size == marbles.size
+  claim every i, one in marbles { is_same_but_for_column(result[i], one) }
+
+  // No marble at rest hides another.
+  claim every i, one in result {
+    if spot_of(one) is some(spot) { not is_taken(spot, result[..i]) }
+  }
+
+  // The only ones that are moved are at rest in an earlier one's column, and they go where a marble
+  // can be shown.
+  claim every i, one in marbles {
+    if has_to_move(marbles, i) { is_well_placed(result[i], room) } else { result[i] == one }
+  }
+
   var shown = copy marbles
   for i in 0..shown.size {
+    invariant every later in i..marbles.size { shown[later] == marbles[later] }
+    invariant every done in 0..i {
+      if has_to_move(marbles, done) {
+        is_well_placed(shown[done], room)
+      } else {
+        shown[done] == marbles[done]
+      }
+    }
+
+    invariant every done in 0..i {
+      if spot_of(marbles[done]) is some(own) { is_taken(own, shown[..i]) }
+    }
+
+    invariant every done in 0..i {
+      shown[done] == marbles[done] or every one in marbles { spot_of(one) != spot_of(shown[done]) }
+    }
+
     spot = spot_of(shown[i]) else continue
     if not is_taken(spot, shown[..i]) { continue }
     column = nearest_free(spot, shown, room) else panic("the job has more marbles than columns")
@@ -18,6 +50,20 @@ pub fn apart(marbles: [Marble], room: Room) -> List<Marble> {
   }
 
   shown
+}
+
+spec fn is_same_but_for_column(a: Marble, b: Marble) -> Bool {
+  a.kind == b.kind and spot_of(a)?.surface == spot_of(b)?.surface
+}
+
+spec fn has_to_move(marbles: [Marble], i: Int) -> Bool {
+  0 <= i < marbles.size
+    and spot_of(marbles[i]) is not none
+    and any earlier in 0..i { spot_of(marbles[earlier]) == spot_of(marbles[i]) }
+}
+
+spec fn is_well_placed(one: Marble, room: Room) -> Bool {
+  spot_of(one) is some(spot) and can_show_marble(spot, room)
 }
 
 // Where a marble is at rest, or none if it's moving or in a cup.
@@ -42,6 +88,11 @@ fn can_show_marble(spot: Spot, room: Room) -> Bool {
 
 // A tie goes to the column that's nearer the middle, and then to the left one.
 fn nearest_free(from: Spot, marbles: [Marble], room: Room) -> Int? {
+  claim if result is some(column) {
+    can_show_marble(Spot { ..from, column }, room)
+      and not is_taken(Spot { ..from, column }, marbles)
+  }
+
   free = List.filled_by(2 * room_reach + 1, i => i - room_reach).filter(column => {
     spot = Spot { ..from, column }
     can_show_marble(spot, room) and not is_taken(spot, marbles)
