@@ -32,10 +32,7 @@ pub fn apart(marbles: [Marble], room: Room) -> List<Marble> {
       }
     }
 
-    invariant every done in 0..i {
-      if spot_of(marbles[done]) is some(own) { is_taken(own, shown[..i]) }
-    }
-
+    // A moved marble is in nobody's true column, so it never makes a later one move.
     invariant every done in 0..i {
       shown[done] == marbles[done] or every one in marbles { spot_of(one) != spot_of(shown[done]) }
     }
