@@ -15,6 +15,7 @@
 7. Every job can be won outright, and every job ends if I stop swimming.
 8. No marble at rest hides another at rest, and none is drawn over a knothole, past an end of the shelf, outside the room or on a cup's name.
 9. Where a marble is drawn never changes how it rolls, where it lands or what it scores.
+10. A marble, its `▾`, the cups of its kind and its symbol in the legend have the same color, and no other kind has it.
 
 ## Other rules
 - The shelf starts level, and a job's clock starts at the first stroke, or at the pause key.

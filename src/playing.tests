@@ -1,4 +1,5 @@
 // What several modules' tests share: a scripted player, and ways to read a screen.
+import extra/tui { Color, Run }
 import ./bubble { Side }
 import ./job { Job }
 import ./marble { Kind, Marble, Place, Room, per_column, room_reach, shelf_reach }
@@ -84,6 +85,11 @@ pub fn columns_with(row: Str, characters: Str) -> List<Int> {
   }
 
   columns
+}
+
+// The color of each cell in a row of the screen.
+pub fn colors_of(row: [Run]) -> List<Color> {
+  row.flat_map(run => List.filled(run.text.char_count(), run.style.color))
 }
 
 // The middle of the bubble, in the vial's row. His face is in that row too, further left.

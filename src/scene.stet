@@ -26,6 +26,9 @@ table color_of(kind: Kind) -> Color {
   :clay  => :numbered(209)
 }
 
+// Color is all that says which kind a ▾ belongs to.
+claim every one: Kind, other: Kind { (color_of(one) == color_of(other)) == (one == other) }
+
 pub fn draw(edit frame: Frame, job: Job) {
   draw_slope(edit frame, job.tilt)
   frame.put(middle_column - 24, shelf_row, "╌".repeat(49), ink(faint))  // true level

@@ -1,8 +1,8 @@
 import ./bubble { max_tilt }
 import ./job { tilted }
-import ./marble { Room, resting, room_reach }
+import ./marble { Place, Room, resting, room_reach }
 import ./plans { Plan }
-import ./playing { Pile, can_lie_at, columns_with, pile_at, steer, wild_game }
+import ./playing { Pile, can_lie_at, colors_of, columns_with, pile_at, steer, wild_game }
 
 const any_marble = "●○◉"
 
@@ -100,6 +100,7 @@ test "the true slope is given in degrees, and lights up the marbles that it woul
     ] {
       rolls = not resting(kind, 0).is_still(job.tilt, Room { cups: [] })
       expect lit.any(run => run.text.contains(legend)) == rolls
+      expect lit.all(run => not run.text.contains(legend) or run.style.color == color_of(kind))
     }
   }
 }
@@ -226,6 +227,62 @@ test "each cup is drawn around its mouth, with the name of its kind" {
 test "a marble looks as the legend says that its kind does" {
   expect rows_of(Job.new(plans.all[0]))[slope_row]
     .ends_with("● steel 1.0°  ○ glass 2.5°  ◉ clay 4.5°")
+}
+
+test "a kind's symbol has its color, in the legend, on the shelf, in the air and in any cup" {
+  for job in wild_game(any_plan()) {
+    for run in frame_of(job).runs().flat_map(row => row) {
+      for kind in Kind.all {
+        if run.text.contains(glyph(kind)) { expect run.style.color == color_of(kind) }
+      }
+    }
+  }
+}
+
+test "a marble on the floor or in another kind's cup keeps its own color" {
+  plan = any_plan()
+  kind = each(Kind.all)
+  place: Place = each(:spilled(0), :potted(0, plan.room.cups[0]))
+  frame = frame_of(Job.new(Plan { ..plan, marbles: List.filled(2, Marble { kind, place }) }))
+  row = if place is :spilled(_) { rim_row + 1 } else { rim_row }
+  colors = colors_of(frame.runs()[row])
+  expect columns_with(frame.text().lines()[row], any_marble).map(column => colors[column])
+    == [color_of(kind), color_of(kind)]
+}
+
+test "each ▾ has the color of a marble that's going to land under it" {
+  plan = any_plan()
+  var kinds_seen = Set<Kind>()
+  for job in wild_game(plan) {
+    frame = frame_of(job)
+    colors = colors_of(frame.runs()[rim_row - 1])
+    loose = job.marbles.filter(one => one.place is :rolling(_, _) | :falling(_))
+    for column in columns_with(frame.text().lines()[rim_row - 1], "▾") {
+      owner = loose.first_where(one => {
+        one.fate(job.tilt, plan.room) is :potted(x, _) | :spilled(x)
+          and middle_column + column_of(x) == column
+          and color_of(one.kind) == colors[column]
+      })
+
+      kinds_seen.add(owner?.kind else panic("no marble of that color lands there"))
+    }
+  }
+
+  expect plan.marbles.all(one => kinds_seen.has(one.kind))
+}
+
+test "a cup's sides and its name have the color of its kind, whatever is in it" {
+  plan = any_plan()
+  kind = each(Kind.all)
+  marbles = plan.room.cups.map(cup => Marble { kind, place: :potted(0, cup) })
+  runs = frame_of(Job.new(Plan { ..plan, marbles })).runs()
+  (sides, names) = (colors_of(runs[rim_row]), colors_of(runs[rim_row + 1]))
+  for cup in plan.room.cups {
+    middle = middle_column + cup.column
+    cells = [sides[middle - cup.reach - 1], sides[middle + cup.reach + 1]]
+    expect cells.all(color => color == color_of(cup.kind))
+    expect names[middle - cup.reach..=middle + cup.reach].all(color => color == color_of(cup.kind))
+  }
 }
 
 test "the screws go through the plank, at its high end and its low end" {

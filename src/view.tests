@@ -3,7 +3,7 @@ import ./bubble { Tilt }
 import ./job { tilted }
 import ./marble { room_reach }
 import ./plans { Plan }
-import ./playing { Pile, bubble_column, columns_with, pile_at }
+import ./playing { Pile, bubble_column, colors_of, columns_with, pile_at }
 
 const up = "\x1b[A"
 const down = "\x1b[B"
@@ -28,9 +28,11 @@ fn Player.new() -> Player {
 
 fn Player.job(self) -> Job { @app.job else panic("the menu is showing") }
 
-fn Player.screen(edit self) -> Text {
-  @session.render((edit provider) => with ui.View = edit provider { show(edit @app) }).text()
+fn Player.frame(edit self) -> Frame {
+  @session.render((edit provider) => with ui.View = edit provider { show(edit @app) })
 }
+
+fn Player.screen(edit self) -> Text { @frame().text() }
 
 fn Player.press(edit self, keys: Str) {
   @session.send_keys(keys)
@@ -434,6 +436,24 @@ test "of two columns that are equally near, a marble is drawn in the one nearer 
   player.tap(left, times: 7, period: 1)
   expect player.wait_for_score() == 8
   expect player.floor() == "○ -23, ○ -22"
+}
+
+test "each ▾ has the color of its own kind's marbles and cup, and not the other's" {
+  var player = Player.at_job(2)
+  player.tap(right, times: 30, period: 2)
+  frame = player.frame()
+  (screen, runs) = (frame.text(), frame.runs())
+  expect columns_with(screen.lines()[18], "▾").map(at => at - 40) == [26, 28, 30, 31]
+
+  aims = colors_of(runs[18])
+  expect aims[40 + 26] != aims[40 + 28]
+  for (symbol, name, columns) in [("◉", "clay", [26, 30]), ("●", "steel", [28, 31])] {
+    cup = runs[20].first_where(run => run.text.contains(name)) else panic("there's no cup")
+    marbles = runs[8..].flat_map(row => row.filter(run => run.text.contains(symbol)))
+    expect marbles.sum(run => run.text.count(symbol)) == 2
+    expect marbles.all(run => run.style.color == cup.style.color)
+    expect columns.all(column => aims[40 + column] == cup.style.color)
+  }
 }
 
 type JobNumber = Int where 0 <= it < plans.all.size
