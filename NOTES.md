@@ -1,9 +1,7 @@
 # Notes
 
 ## Open questions about the spec
-- Does a surprise change the number of centered ticks that he waits for? Here it does, but a centered reading never surprises him, so the number can't change during a count.
-- Do marbles that are still rolling when the screws go in count? Here they do: they run on down the fixed shelf, and the job is scored once they've stopped.
-- Should the first job be won by just holding → down? Here that earns three stars, although it winds the bubble and startles him. The alternative is a narrower cup, or a higher price for a surprise.
+None.
 
 ## Rules that must always hold
 1. The carpenter goes only by the readings he has seen. He never peeks at the true slope or the marbles.
@@ -22,14 +20,17 @@
 - The shelf turns about its middle, and its brackets stop it at 15° either way.
 - Only the last key in a tick makes a stroke. A stroke without enough breath does nothing, and nor does one after the screws.
 - He expects his own adjustments to bring the bubble back, so a bubble that holds still against them can surprise him. After a surprise, he expects the reading that caused it.
+- A surprise lengthens his count, but never during one, since a centered reading never surprises him.
 - A cell of the vial holds some 33 readings, so a bubble in the cell just beyond either end of `═══` may or may not surprise him.
 - His late corrections go on into the start of a count.
 - Caution never wears off during a job, and has no limit. However cautious he is, he still corrects a bubble that's off center.
 - "Rolls past" is the slope that starts a marble. One that's doing a column a second or more rolls on over gentler slopes. A slower one stops at once, unless it's going down a slope that would start it.
 - Marbles pass one another on the shelf, and bounce off the room's walls. One that misses every cup, or stays on the shelf, scores nothing.
+- Marbles that are still rolling when the screws go in run on down the fixed shelf, and are scored once they stop.
 - A marble is at rest if it's on the floor, or on the shelf with no speed. Of those at rest in one column of the shelf, or of the floor, the one that started furthest left is drawn there. The others, in the same order, are each drawn in the nearest free column. A tie goes to the one nearer the middle of the room, and then to the left one.
 - A column is free if no marble is at rest in it or has been moved to it. On the shelf it needs wood, which the marble sits on. On the floor it's inside the room, and not under a cup's mouth.
 - A moving marble is drawn in its true column. While it shares a cell with another, the one that started further right is seen.
+- Holding → may win the first job, which is there to teach the game.
 - All six jobs are open from the start. Each keeps its best points and its most stars until the player quits, and nothing is saved.
 - A terminal that's too small pauses the job. The keys to retry, move on and leave still work.
 - Ctrl-Z stops the clock, and it runs again as soon as the game is back.
