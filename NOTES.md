@@ -1,7 +1,9 @@
 # Notes
 
 ## Open questions about the spec
-None.
+- May a line of the book end in CR LF, and is a line of spaces or tabs blank? For now, yes to both. Any other stray character makes a line bad.
+- What's the mark when `v` is pressed at a lesson's score? For now it's "Replay", as at any score. `r` there keeps "Lesson".
+- How long should a save wait for another window that's stuck in its own save? For now it's 5 seconds, and then it's "Not saved".
 
 ## Rules that must always hold
 1. The carpenter goes only by the readings he has seen. He never peeks at the true slope or the marbles.
@@ -14,6 +16,9 @@ None.
 8. No marble at rest hides another at rest, and none is drawn over a knothole, past an end of the shelf, outside the room or on a cup's name.
 9. Where a marble is drawn never changes how it rolls, where it lands or what it scores.
 10. A marble, its `▾`, the cups of its kind and its symbol in the legend have the same color, and no other kind has it.
+11. A replay is the game that was played, tick for tick and to the same score, whatever the pauses, and also after quitting and coming back.
+12. Only a game that I played from its first tick counts. Watching and practice never change a best or the book.
+13. Saving never lowers any job's points or stars in the book, and a save that fails or is cut short leaves the old book whole.
 
 ## Other rules
 - The shelf starts level, and a job's clock starts at the first stroke, or at the pause key.
@@ -31,6 +36,15 @@ None.
 - A column is free if no marble is at rest in it or has been moved to it. On the shelf it needs wood, which the marble sits on. On the floor it's inside the room, and not under a cup's mouth.
 - A moving marble is drawn in its true column. While it shares a cell with another, the one that started further right is seen.
 - Holding → may win the first job, which is there to teach the game.
-- All six jobs are open from the start. Each keeps its best points and its most stars until the player quits, and nothing is saved.
+- All six jobs are open from the start. Each keeps its game with the most points and its game with the most stars, in the record book.
+- Every scored game of my own is followed by a save, even one that's worth 0 or beats nothing. Nothing else saves, not even quitting, and a game that's left before its score isn't kept.
+- A save writes all of my bests, so it brings back those that were deleted from the file meanwhile. One that fails takes in nothing from the file.
+- The book's folder isn't made: if it's missing, the book is empty and saving fails.
+- If the disk fails just after the new book has taken the old one's place, the file is the whole new book, though the screen says "Not saved".
+- Blank lines count toward a bad line's number, and the last line needs no newline.
+- While I'm watching, each stroke has its own arrow for 8 ticks, even a stroke without breath. Practice has no arrows.
+- A pause drops a stroke whose tick hasn't come, so it isn't recorded. If that stroke took over, it's still practice.
+- After the screws, a swimming key ends a pause in a replay or a lesson, as in play, and does nothing else.
+- `v` at a practice's score replays all of it: the strokes that I watched, and then mine.
 - A terminal that's too small pauses the job. The keys to retry, move on and leave still work.
 - Ctrl-Z stops the clock, and it runs again as soon as the game is back.
