@@ -1,11 +1,7 @@
 // The state of the whole game, and what the player can do to it. It knows nothing of the screen.
 import ./bubble { Side }
 import ./job { Job }
-import ./plans
-
-const job_count = plans.all.size
-
-type JobNumber = Int where 0 <= it < job_count
+import ./plans { JobNumber, job_count }
 
 // The most points and the most stars that a job has earned in this sitting.
 pub data Best { points: Int = 0, stars: Size = 0 }

@@ -11,6 +11,8 @@ pub type Job {
   pub readonly carpenter: Carpenter,
   pub readonly tilt: Tilt = 0,
   pub readonly marbles: List<Marble>,
+  pub readonly ticks: Size = 0,
+  pub readonly strokes: List<Side?> = [],  // one for each tick, up to the one that drove the screws
 }
   // No marble is lost or duplicated.
   claim @marbles.size == @plan.marbles.size
@@ -93,12 +95,19 @@ pub fn Job.tick(edit self, stroke: Side?) {
   if @is_fixed() {
     @bubble = @bubble.after(@tilt, none)  // There's nobody left to lie to.
   } else {
+    @strokes.push(stroke)
     @bubble = @bubble.after(@tilt, stroke)
     @carpenter = @carpenter.after(@bubble.position)
     @tilt = (@tilt + @carpenter.adjustment()).clamp(-max_tilt, max_tilt)  // The brackets stop it.
   }
 
   @marbles = @marbles.map(one => one.after(@tilt, @plan.room))
+  @ticks += 1
+}
+
+// The stroke that a recording has for the next tick. It has none for the ticks after the screws.
+pub fn Job.next_stroke_in(self, recording: [Side?]) -> Side? {
+  if @ticks < recording.size { recording[@ticks] } else { none }
 }
 
 pub spec fn Job.is_over(self) -> Bool {

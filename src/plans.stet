@@ -12,6 +12,11 @@ pub data Plan {
   dare: Tilt,             // how crooked the shelf has to be left, for a star
 }
 
+pub const job_count = all.size
+
+// A job's place in `all`. The player sees one more than this.
+pub type JobNumber = Int where 0 <= it < job_count
+
 pub const all: List<Plan> = [
   Plan {
     title: "The spice shelf",

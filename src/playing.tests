@@ -49,6 +49,27 @@ pub fn wild_game(plan: Plan) -> List<Job> {
   moments
 }
 
+// Each is a stroke, or the lack of one, that's repeated for some ticks.
+pub type Bursts = List<(Side?, BurstTicks)> where it.size <= 12
+type BurstTicks = Int where 1 <= it <= 30
+
+// A job that's played with these strokes, and then left alone until its score.
+pub fn played_out(plan: Plan, bursts: [(Side?, BurstTicks)]) -> Job {
+  var job = Job.new(plan)
+  for (stroke, ticks) in bursts {
+    for _ in 0..ticks { job.tick(stroke) }
+  }
+
+  while job.final_score() is none { job.tick(none) }
+
+  job
+}
+
+// A line of the book for this job, counting from 1: so many strokes, and then so many idle ticks.
+pub fn line_of(number: Int, key: Str, strokes: Int, idle: Int) -> Text {
+  "{number} {key.repeat(strokes)}{".".repeat(idle)}"
+}
+
 type Offset = Int where -2 <= it <= 2
 
 // Marbles that have stopped close together. Each has a kind, is some columns from the middle of the

@@ -2,7 +2,7 @@
 import ./bubble { Tilt }
 import ./job { tilted }
 import ./marble { room_reach }
-import ./plans { Plan }
+import ./plans { JobNumber, Plan }
 import ./playing { Pile, bubble_column, colors_of, columns_with, pile_at }
 
 const up = "\x1b[A"
@@ -456,7 +456,6 @@ test "each ▾ has the color of its own kind's marbles and cup, and not the othe
   }
 }
 
-type JobNumber = Int where 0 <= it < plans.all.size
 type Column = Int where -room_reach <= it <= room_reach
 type Phase = playing | paused | scored
 

@@ -1,0 +1,57 @@
+import ./playing { Bursts, line_of, played_out }
+
+// The game on a line that's known to be good.
+pub fn game_on(line: Str) -> Game { parse(line) else panic("the line is bad") }
+
+// A game with a score that no strokes need earn. `label` tells it from others with that score.
+pub fn made_up(number: JobNumber, points: Size, stars: Size, label: Size = 0) -> Game {
+  Game { number, strokes: List.filled(label, none), points, stars }
+}
+
+test "a line is worth what its strokes earn" {
+  (line, points, stars) = each(
+    (line_of(1, ">", 0, 60), 0, 0),
+    (line_of(1, ">", 10, 248), 408, 2),
+    (line_of(1, ">", 278, 0), 510, 3),
+    (line_of(2, "<", 288, 0), 410, 1),
+    (line_of(2, "<", 10, 258), 508, 0),
+    (line_of(2, ">", 20, 255), 612, 1),
+    (line_of(3, ">", 288, 0), 608, 2),
+  )
+
+  game = game_on(line)
+  expect game.points == points and game.stars == stars and game.line() == line.bytes
+}
+
+test "a line is bad unless the screws go in on exactly its last tick" {
+  expect parse(line_of(1, ">", 0, each(0, 1, 59, 61, 120))) is none
+
+  expect parse(line_of(1, ">", each(277, 279), 0)) is none
+}
+
+test "a line of another form is bad" {
+  idle = ".".repeat(59)
+  for start in ["", " ", "1", "0 ", "7 ", "01 ", "+1 ", "11 ", " 1 ", "1  ", "1\t", "１ "] {
+    expect parse("{start}{idle}.") is none
+  }
+
+  for end in ["x", " ", ". ", ".x", "→"] { expect parse("1 {idle}{end}") is none }
+  expect parse("") is none and parse("1") is none
+}
+
+test "strokes are recorded even without breath, but not after the screws" {
+  var job = Job.new(plans.all[0]), was_winded = false
+  while job.final_score() is none {
+    expect of(0, job) is none
+    was_winded = was_winded or job.bubble.is_winded()
+    job.tick(:right)
+  }
+
+  job.tick(:left)
+  expect was_winded and of(0, job)?.line() == line_of(1, ">", 278, 0).into_bytes()
+}
+
+test "any game reads back from its line" (number: JobNumber, bursts: Bursts) {
+  game = of(number, played_out(plans.all[number], bursts)) else panic("it has no score")
+  expect parse(game.line()) == game
+}
