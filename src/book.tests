@@ -1,0 +1,69 @@
+import ./game { game_on, made_up }
+import ./playing { line_of }
+
+// A book that has taken in the games on these lines, in order.
+pub fn book_of(lines: [Text]) -> Book {
+  var book = Book.new()
+  for line in lines { book.add(game_on(line)) }
+  book
+}
+
+pub fn file_of(lines: [Text]) -> List<u8> { lines.map(line => "{line}\n").join("").into_bytes() }
+
+test "a job keeps its points game and then its stars game, once if they're the same" {
+  (starry, rich) = (line_of(2, "<", 288, 0), line_of(2, "<", 10, 258))
+  var book = book_of([starry, rich])
+  expect book.contents() == file_of([rich, starry])
+  expect book.best(1) == Best { points: 508, stars: 1 } and book.points_game(1) == game_on(rich)
+
+  book.add(game_on(line_of(2, ">", 20, 255)))
+  expect book.contents() == file_of([line_of(2, ">", 20, 255)])
+}
+
+test "on a full tie, the earlier line stays" {
+  (right, left) = (line_of(2, ">", 20, 255), line_of(2, "<", 15, 256))
+  (earlier, later) = each((right, left), (left, right))
+  expect parse(file_of([earlier, later])).contents() == file_of([earlier])
+}
+
+test "lines are read in any order, with blank ones between, and written in job order" {
+  (first, third) = (line_of(1, ">", 10, 248), line_of(3, ">", 288, 0))
+  book = parse("\n{third}\r\n \t\r\n\n{line_of(1, ">", 0, 60)}\n{third}\n{first}")
+  expect book.contents() == file_of([first, third])
+  expect parse(each("", "\n\n")).contents().is_empty()
+}
+
+test "the first bad line is named, counting blank ones, even if it isn't text" {
+  good = line_of(1, ">", 0, 60)
+  expect parse("oops") fails BadLine { number: 1 }
+  expect parse("{good}\n\n{good}.\noops\n") fails BadLine { number: 3 }
+  expect parse(concat(["{good}\n", [0xff], "\n{good}\n"])) fails BadLine { number: 2 }
+}
+
+// There are few scores, so that ties are common.
+type Small = Int where 0 <= it <= 2
+type Scores = List<(JobNumber, Small, Small)> where it.size <= 40
+
+test "a book keeps what a search of all its games finds" (scores: Scores, split: u8) {
+  games = List.filled_by(scores.size, i => made_up(scores[i].0, scores[i].1, scores[i].2, i))
+  var book = Book.new(), later = Book.new(), expected = List<u8>()
+  for i, one in games {
+    if i < split % (games.size + 1) { book.add(one) } else { later.add(one) }
+  }
+
+  book.add_all(later)
+  for number in 0..job_count {
+    own = games.filter(one => one.number == number)
+    by_points = own.sorted_by(one => (-one.points, -one.stars))
+    by_stars = own.sorted_by(one => (-one.stars, -one.points))
+    expect book.points_game(number) == by_points.first()
+    expect book.best(number).points == (by_points.first()?.points else 0)
+    expect book.best(number).stars == (by_stars.first()?.stars else 0)
+
+    var kept = by_points.first_items(1) + by_stars.first_items(1)
+    kept.dedup()
+    for one in kept { expected += one.line() + ['\n'] }
+  }
+
+  expect book.contents() == expected
+}
