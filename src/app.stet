@@ -1,43 +1,41 @@
 // The state of the whole game, and what the player can do to it. It knows nothing of the screen.
+import ./book { Book }
 import ./bubble { Side }
+import ./game
 import ./job { Job }
 import ./plans { JobNumber, job_count }
-
-// The most points and the most stars that a job has earned in this sitting.
-pub data Best { points: Int = 0, stars: Size = 0 }
 
 pub type App {
   pub readonly selected: JobNumber = 0,
   pub readonly job: Job? = none,          // The menu shows when there's none.
   pub readonly is_running: Bool = false,  // A job waits for a stroke, at first and after a pause.
-  pub readonly bests: List<Best>,
+  pub readonly book: Book,
   stroke: Side? = none,  // the latest key since the last tick
 }
-  claim @bests.size == job_count
-
   // The job that's being played is the selected one, so its score is kept under its own number.
   claim if @job is some(current) { current.plan == plans.all[@selected] }
 
   // No best score ever goes down, and no job's is changed by playing another.
   claim every method {
-    every number, was in old @bests {
+    every number in 0..job_count {
+      was = (old @book).best(number)
       if number == old @selected {
-        @bests[number].points >= was.points and @bests[number].stars >= was.stars
+        @book.best(number).points >= was.points and @book.best(number).stars >= was.stars
       } else {
-        @bests[number] == was
+        @book.best(number) == was
       }
     }
   }
 
   // Only a finished job changes a best score.
   claim every method {
-    @bests == old @bests or (@job is some(current) and current.is_over())
+    @book == old @book or (@job is some(current) and current.is_over())
   }
 
-pub fn App.new() -> App {
-  claim every best in result.bests { best.points == 0 and best.stars == 0 }
+pub fn App.new(take records: Book = Book.new()) -> App {
+  claim result.book == old records
 
-  App { bests: List.filled(job_count, Best {}) }
+  App { book: records }
 }
 
 pub fn App.move_selection(edit self, by: Int) {
@@ -78,14 +76,15 @@ pub fn App.toggle_pause(edit self) {
 }
 
 pub fn App.tick(edit self) {
-  // A finished job keeps the better points and the more stars. An unfinished one earns nothing.
-  spec was = old @bests[@selected]
+  // The tick that finishes a job keeps the better points and the more stars. Others earn nothing.
+  spec was = (old @book).best(old @selected)
+  spec could_earn = (old @job) is some(earlier) and not earlier.is_over()
   claim @selected == old @selected
-  claim if @job is some(current) and current.final_score() is some(score) {
-    @bests[@selected].points == max(was.points, score.points())
-      and @bests[@selected].stars == max(was.stars, score.stars().count(is_earned => is_earned))
+  claim if could_earn and @job is some(current) and current.final_score() is some(score) {
+    @book.best(@selected).points == max(was.points, score.points())
+      and @book.best(@selected).stars == max(was.stars, score.stars().count(is_earned => is_earned))
   } else {
-    @bests == old @bests
+    @book == old @book
   }
 
   // Until the screws, a tick is one move of the bubble, by the player's stroke, and one reading.
@@ -96,12 +95,9 @@ pub fn App.tick(edit self) {
   }
 
   edit current = @job else return
+  was_scored = current.final_score() is not none
   current.tick(@stroke.take())
-  if current.final_score() is some(score) {
-    edit best = @bests[@selected]
-    best.points = max(best.points, score.points())
-    best.stars = max(best.stars, score.stars().count(is_earned => is_earned))
-  }
+  if not was_scored and game.of(@selected, current) is some(finished) { @book.add(finished) }
 }
 
 // Once the screws are in, this skips to the score. From the score it goes to the next job, or to

@@ -1,3 +1,6 @@
+import ./book { Best }
+import ./game { made_up }
+
 // Plays the selected job by hovering at `place` for a while, and then at the center.
 fn App.play(edit self, place: Int, ticks: Int) -> Best {
   @start()
@@ -18,7 +21,8 @@ test "each job's best score is kept under its own number" {
   var app = App.new(), expected = List.filled(job_count, Best {})
   for number in 0..job_count {
     expected[number] = app.play(300, 60)
-    expect expected[number].points > 0 and app.bests == expected
+    expect expected[number].points > 0
+      and List.filled_by(job_count, i => app.book.best(i)) == expected
     app.leave_job()
     app.move_selection(1)
   }
@@ -26,12 +30,13 @@ test "each job's best score is kept under its own number" {
 
 test "the best points and the most stars may come from different tries" {
   var app = App.new()
-  app.bests[0] = Best { points: 600, stars: 1 }
-  expect app.play(300, 55).points < 600 and app.bests[0] == Best { points: 600, stars: 3 }
+  app.book.add(made_up(0, points: 600, stars: 1))
+  expect app.play(300, 55).points < 600 and app.book.best(0) == Best { points: 600, stars: 3 }
 
-  app.bests[0] = Best { points: 10, stars: 3 }
+  app = App.new()
+  app.book.add(made_up(0, points: 10, stars: 3))
   timid = app.play(300, 20)
-  expect timid.stars < 3 and app.bests[0] == Best { points: timid.points, stars: 3 }
+  expect timid.stars < 3 and app.book.best(0) == Best { points: timid.points, stars: 3 }
 }
 
 test "only the last key in a tick makes a stroke, and it makes only one" {

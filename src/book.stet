@@ -14,7 +14,11 @@ pub type Book { records: List<Record?> }
 // The first bad line of a book, counting from 1.
 pub data BadLine { number: Int }
 
-pub fn Book.new() -> Book { Book { records: List.filled(job_count, none) } }
+pub fn Book.new() -> Book {
+  claim every number in 0..job_count { result.best(number) == Best { points: 0, stars: 0 } }
+
+  Book { records: List.filled(job_count, none) }
+}
 
 pub fn Book.best(self, number: JobNumber) -> Best {
   record = @records[number] else return Best {}

@@ -20,16 +20,17 @@ pub fn draw(edit frame: Frame, app: App) {
   draw_title(edit frame)
   for i, line in instructions { frame.put(5, 6 + i, line, ink(chalk)) }
 
+  bests = List.filled_by(plans.job_count, number => app.book.best(number))
   frame.put(left + 42, first_job_row - 1, "Best", ink(shadow))
   for number, plan in plans.all {
-    best = app.bests[number]
+    best = bests[number]
     stars = [1, 2, 3].map(nth => star(best.stars >= nth)).join(" ")
     (pointer, style) = if number == app.selected { ("▸", bold(brass)) } else { (" ", ink(chalk)) }
     line = "{pointer} {number + 1}. {plan.title.pad_end(28)}{stars}{"{best.points}".pad_start(8)}"
     frame.put(left, first_job_row + number, line, style)
   }
 
-  total = "Total {app.bests.sum(best => best.points)}"
+  total = "Total {bests.sum(best => best.points)}"
   frame.put(left, first_job_row + plans.all.size + 1, total.pad_start(46), bold(chalk))
 }
 

@@ -276,7 +276,7 @@ test "the menu shows each best score beside its own job, and adds them up" {
     player.press("m")
   }
 
-  (first, second) = (player.app.bests[0], player.app.bests[1])
+  (first, second) = (player.app.book.best(0), player.app.book.best(1))
   expect 0 < first.points < second.points
   rows = player.screen().lines()[14..22].map(row => row.words().list().join(" "))
   expect rows == [
