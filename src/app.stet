@@ -1,34 +1,42 @@
 // The state of the whole game, and what the player can do to it. It knows nothing of the screen.
 import ./book { Book }
+import ./book_file
 import ./bubble { Side }
 import ./game
 import ./job { Job }
 import ./plans { JobNumber, job_count }
+
+// A save is due from when a game is scored until it has been tried.
+pub type Saving = done | due | failed
 
 pub type App {
   pub readonly selected: JobNumber = 0,
   pub readonly job: Job? = none,          // The menu shows when there's none.
   pub readonly is_running: Bool = false,  // A job waits for a stroke, at first and after a pause.
   pub readonly book: Book,
+  pub readonly saving: Saving = :done,
   stroke: Side? = none,  // the latest key since the last tick
 }
   // The job that's being played is the selected one, so its score is kept under its own number.
   claim if @job is some(current) { current.plan == plans.all[@selected] }
 
-  // No best score ever goes down, and no job's is changed by playing another.
+  // No best score ever goes down.
   claim every method {
     every number in 0..job_count {
       was = (old @book).best(number)
-      if number == old @selected {
-        @book.best(number).points >= was.points and @book.best(number).stars >= was.stars
-      } else {
-        @book.best(number) == was
-      }
+      @book.best(number).points >= was.points and @book.best(number).stars >= was.stars
     }
   }
 
-  // Only a finished job changes a best score.
-  claim every method {
+  // A save takes in other windows' games. Apart from that, no job's best is changed by playing
+  // another, and only a finished job changes the book.
+  claim every method except [save_if_due] {
+    every number in 0..job_count {
+      number == old @selected or @book.best(number) == (old @book).best(number)
+    }
+  }
+
+  claim every method except [save_if_due] {
     @book == old @book or (@job is some(current) and current.is_over())
   }
 
@@ -97,7 +105,10 @@ pub fn App.tick(edit self) {
   edit current = @job else return
   was_scored = current.final_score() is not none
   current.tick(@stroke.take())
-  if not was_scored and game.of(@selected, current) is some(finished) { @book.add(finished) }
+  if not was_scored and game.of(@selected, current) is some(finished) {
+    @book.add(finished)
+    @saving = :due
+  }
 }
 
 // Once the screws are in, this skips to the score. From the score it goes to the next job, or to
@@ -112,4 +123,13 @@ pub fn App.move_on(edit self) {
       @start()
     }
   }
+}
+
+// With no path, there's nowhere to keep the book, so saving fails.
+pub fn App.save_if_due(edit self, path: Path?) {
+  if @saving is not :due { return }
+  @saving = :failed
+  file = path else return
+  @book = book_file.save(file, @book) catch _ { return }
+  @saving = :done
 }

@@ -1,27 +1,36 @@
-// lying-bubble
+// lying-bubble [--book FILE]
 //
 // Runs the game on the terminal until the player quits.
 import cli
 import io
 import screen_io { ScreenIo }
+import settings
 import terminal
 import extra/term_ui as ui
 import ./app { App }
+import ./book { BadLine, Book }
+import ./book_file
 import ./view
 
 // Swim as the bubble in a spirit level, and fool a carpenter into rolling marbles into cups.
-data Options is cli.Cli {}
+data Options {
+  book: cli.File?,  // keep the best games here, and not in .lying-bubble in HOME
+}
+
+Options is cli.Cli { book as "--book FILE" }
 
 // How long the program has to finish after a signal such as SIGTERM.
 const time_to_stop = 5s
 
 // Takes over the terminal, runs the view until it ends, and then puts the terminal back.
-fn run_on_screen(edit app: App) -> ui.Ending {
+fn run_on_screen(edit app: App, book_path: Path?) -> ui.Ending {
   (ending, received) = terminal.full_screen(time_to_stop, screen => with ScreenIo = screen.io() {
     ui.run(
       edit app,
       ui.Options { uses_mouse: false },
-      (edit draft, edit provider) => with ui.View = edit provider { view.show(edit draft) },
+      (edit draft, edit provider) => with ui.View = edit provider {
+        view.show(edit draft, book_path)
+      },
     )
   })
 
@@ -31,9 +40,20 @@ fn run_on_screen(edit app: App) -> ui.Ending {
 }
 
 fn main() -> u8 {
-  _ = cli.read<Options>("lying-bubble") catch e { return cli.report(e) }
-  var app = App.new()
-  ending = run_on_screen(edit app) catch e {
+  options = cli.read<Options>("lying-bubble") catch e { return cli.report(e) }
+  book_path = options.book?.path() else settings.path("HOME/.lying-bubble")
+  var records = Book.new()
+  if book_path is some(path) {
+    records = book_file.load(path) catch e {
+      return match e {
+        BadLine(bad) => io.report(1, "lying-bubble: {path}: line {bad.number} isn't a game")
+        io.Error(why) => io.report(1, "lying-bubble: can't read the book: {why}")
+      }
+    }
+  }
+
+  var app = App.new(records)
+  ending = run_on_screen(edit app, book_path) catch e {
     return io.report(1, "lying-bubble: can't use the terminal: {e}")
   }
 

@@ -1,9 +1,12 @@
 // These tests run the real main on a fake terminal. Time is simulated, so waiting takes no time.
 import sockets { FakeSignals }
-import system { FakeEnv, FakeLog, FakeStdin, FakeStdout }
+import system { FakeDisk, FakeEnv, FakeLog, FakeStdin, FakeStdout }
 import unix { FakeTerminal }
+import ./book { file_of }
+import ./playing { line_of }
 
 with Env = FakeEnv.new(),
+  Fs, Disk, FileInfo, FileControl = FakeDisk.new(),
   Log = FakeLog.new(),
   Signals = FakeSignals.new(),
   Stdin = FakeStdin { input: [], stays_open: true },
@@ -42,4 +45,49 @@ test "Esc by itself goes back to the menu" {
   run_as_written()
   for second, keys in ["\r", "\x1b", "s", "\r", "q"] { Stdin.after(1s * (second + 1), keys) }
   expect main() == 0 and Stdout.out.contains("Job 2 of 6")
+}
+
+const honest_game = line_of(1, ">", 0, 60)
+
+fn play_honest_game() {
+  run_as_written()
+  Stdin.after(1s, "\r ")
+  Stdin.after(6s, "q")
+}
+
+test "the book is the one that --book names, or else the one in HOME" {
+  Env.vars["HOME"] = "/home/me"
+  Fs.folders["/home/me"] = true
+  (arguments, file) = each((List<Text>(), "/home/me/.lying-bubble"), (["--book", "mine"], "mine"))
+  Env.arguments = arguments
+  play_honest_game()
+  expect main() == 0 and not Stdout.out.contains("Not saved")
+  expect Fs.files.size == 1 and Fs.files[file] == file_of([honest_game])
+}
+
+test "with no --book and no HOME, the game is played but not saved" {
+  if each(true, false) { Env.vars["HOME"] = "" }
+  play_honest_game()
+  expect main() == 0 and Stdout.out.contains("Not saved") and Fs.files.is_empty()
+}
+
+test "a bad line stops the program before it takes the screen" {
+  bad = each(
+    line_of(1, ">", 0, 59),
+    line_of(1, ">", 0, 61),
+    line_of(7, ">", 0, 60),
+    line_of(1, ">", 0, 59) + "x",
+  )
+
+  Env.arguments = ["--book", "games.txt"]
+  Fs.files["games.txt"] = file_of([honest_game, bad])
+  expect main() == 1 and Stdout.out.is_empty()
+  expect Log.lines.any(line => line.contains("games.txt") and line.contains("line 2 "))
+  expect Fs.files["games.txt"] == file_of([honest_game, bad])
+}
+
+test "a book that can't be read stops the program before it takes the screen" {
+  Env.arguments = ["--book", "games"]
+  Fs.folders["games"] = true
+  expect main() == 1 and Stdout.out.is_empty() and Log.lines.any(line => line.contains("games"))
 }

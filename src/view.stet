@@ -6,7 +6,9 @@ import ./close_up
 import ./invoice
 import ./job { Job }
 import ./menu
-import ./paint { bold, brass, centered, chalk, degrees, ink, shadow, stage_columns, stage_rows }
+import ./paint {
+  bold, brass, centered, chalk, danger, degrees, ink, shadow, stage_columns, stage_rows,
+}
 import ./plans
 import ./scene
 
@@ -15,8 +17,8 @@ pub const tick = 50ms
 const hint_row = stage_rows - 2
 const keys_row = stage_rows - 1
 
-// This runs again after every key or timer, so the state changes only inside a handler.
-pub fn show(edit app: App) {
+// This runs again after every key or timer, so the state changes only in answer to one of those.
+pub fn show(edit app: App, book_path: Path?) {
   if app.job is none { menu_keys(edit app) } else { job_keys(edit app) }
   if is_typed('q') { ui.quit() }
   ui.with_size((columns, rows) => {
@@ -27,6 +29,7 @@ pub fn show(edit app: App) {
       if fits { app.tick() } else { app.pause() }
     }
 
+    app.save_if_due(book_path)  // A tick or Enter may just have brought the score.
     if fits {
       ui.canvas((edit frame) => draw(edit frame, app))
     } else {
@@ -62,6 +65,7 @@ fn draw(edit frame: Frame, app: App) {
     draw_job(edit stage, current, app)
   } else {
     menu.draw(edit stage, app)
+    draw_save_warning(edit stage, app)
     centered(edit stage, keys_row, "↑ ↓ choose   Enter start   q quit", ink(shadow))
   }
 
@@ -79,6 +83,7 @@ fn draw_job(edit frame: Frame, current: Job, app: App) {
 
   if current.final_score() is some(score) {
     invoice.draw(edit frame, current, score)
+    draw_save_warning(edit frame, app)
     centered(edit frame, keys_row, "Enter move on   r retry   m menu   q quit", bold(chalk))
     return
   }
@@ -94,4 +99,8 @@ fn draw_job(edit frame: Frame, current: Job, app: App) {
   }
 
   centered(edit frame, keys_row, "← → swim   p pause   r retry   m menu   q quit", ink(shadow))
+}
+
+fn draw_save_warning(edit frame: Frame, app: App) {
+  if app.saving is :failed { frame.put(1, hint_row, "Not saved", bold(danger)) }
 }

@@ -1,9 +1,14 @@
 // A Session runs the view with no terminal.
+import system { FakeDisk, FakeLog }
+import ./book { file_of }
+import ./book_file
 import ./bubble { Tilt }
 import ./job { tilted }
 import ./marble { room_reach }
 import ./plans { JobNumber, Plan }
-import ./playing { Pile, bubble_column, colors_of, columns_with, pile_at }
+import ./playing { Pile, bubble_column, colors_of, columns_with, line_of, pile_at }
+
+with Fs, Disk, FileInfo, FileControl = FakeDisk.new(), Log = FakeLog.new()
 
 const up = "\x1b[A"
 const down = "\x1b[B"
@@ -13,8 +18,9 @@ const escape = "\x1b"
 
 type Player { app: App, session: ui.Session }
 
+// A player who has just started the program. All of a test's players share one book.
 fn Player.at_menu() -> Player {
-  var player = Player { app: App.new(), session: ui.Session.new((80, 24)) }
+  var player = Player { app: App.new(book_file.load("book")), session: ui.Session.new((80, 24)) }
   _ = player.screen()
   player
 }
@@ -29,7 +35,7 @@ fn Player.new() -> Player {
 fn Player.job(self) -> Job { @app.job else panic("the menu is showing") }
 
 fn Player.frame(edit self) -> Frame {
-  @session.render((edit provider) => with ui.View = edit provider { show(edit @app) })
+  @session.render((edit provider) => with ui.View = edit provider { show(edit @app, "book") })
 }
 
 fn Player.screen(edit self) -> Text { @frame().text() }
@@ -501,4 +507,87 @@ test "every marble at rest is seen, on the wood or on the open floor" (
     expect (at - 40).abs() <= room_reach
     expect plan.room.cups.all(cup => (at - 40 - cup.column).abs() > cup.reach)
   }
+}
+
+const first_job_408 = line_of(1, ">", 10, 248)
+const third_job_608 = line_of(3, ">", 288, 0)
+
+// Presses a key on every tick until the screws, and returns the score.
+fn Player.hold_down(edit self, key: Str) -> Int {
+  while not @job().is_fixed() { @tap(key, times: 1, period: 1) }
+  @wait_for_score()
+}
+
+// Presses a key on each of the next ticks, and then lets go, and returns the score.
+fn Player.dash(edit self, key: Str, ticks: Int) -> Int {
+  @tap(key, times: ticks, period: 1)
+  @wait_for_score()
+}
+
+// What the menu shows for a job, counting from 1.
+fn Player.best(edit self, number: Int) -> Text {
+  @screen().lines()[13 + number].words().list().last_items(4).join(" ")
+}
+
+test "a game is saved by the time its score shows, without its pauses, and is there next time" {
+  var player = Player.new()
+  player.tap(right, times: 5, period: 1)
+  player.press("p")
+  player.wait(30)
+  expect Fs.files.is_empty() and player.dash(right, 5) == 408
+  expect Fs.files["book"] == file_of([first_job_408]) and not player.screen().contains("Not saved")
+
+  var back = Player.at_menu()
+  expect back.best(1) == "★ ★ ☆ 408" and back.screen().contains("Total 408")
+}
+
+test "a game is saved when Enter skips to its score, and just once" {
+  var player = Player.new()
+  player.hold(300, 45)
+  while not player.job().is_fixed() { player.hold(0, 1) }
+  expect Fs.files.is_empty()
+  player.press("\r")
+  expect book_file.load("book").best(0).points == player.job().final_score()?.points()
+  Fs.files.clear()
+  player.wait(20)
+  expect Fs.files.is_empty()
+}
+
+test "the book keeps the games with the most points and the most stars, and the earlier of a tie" {
+  var player = Player.at_job(2)
+  expect player.hold_down(left) == 410
+  player.press("r")
+  expect player.dash(left, 10) == 508
+  expect Fs.files["book"] == file_of([line_of(2, "<", 10, 258), line_of(2, "<", 288, 0)])
+  player.press("m")
+  expect player.best(2) == "★ ☆ ☆ 508"
+
+  player.press("\r")
+  expect player.dash(right, 20) == 612 and Fs.files["book"] == file_of([line_of(2, ">", 20, 255)])
+  player.press("r")
+  expect player.dash(left, 15) == 612 and Fs.files["book"] == file_of([line_of(2, ">", 20, 255)])
+}
+
+test "two windows keep each other's records" {
+  var first = Player.at_job(3), second = Player.at_job(1)
+  expect first.hold_down(right) == 608 and second.dash(right, 10) == 408
+  expect Fs.files["book"] == file_of([first_job_408, third_job_608])
+  second.press("m")
+  expect second.best(3) == "★ ★ ☆ 608" and second.screen().contains("Total 1016")
+}
+
+test "after a save fails, the score and the menu say so until a later one works" {
+  var player = Player.new()
+  Fs.files["book"] = file_of(["oops"])
+  expect player.dash(right, 10) == 408 and player.screen().contains("Not saved")
+  player.press("m")
+  expect player.best(1) == "★ ★ ☆ 408" and player.screen().contains("Not saved")
+  expect Fs.files["book"] == file_of(["oops"])
+
+  Fs.files.clear()
+  player.press(down + down + "\r")
+  expect player.hold_down(right) == 608 and not player.screen().contains("Not saved")
+  player.press("m")
+  expect not player.screen().contains("Not saved")
+  expect Fs.files["book"] == file_of([first_job_408, third_job_608])
 }

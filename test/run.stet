@@ -2,6 +2,7 @@
 //
 // Keep this to starting, one short job and quitting. Test whole screens with a ui.Session.
 import exec
+import io
 import net
 import settings
 import tasks
@@ -22,6 +23,7 @@ fn main() {
     output: :terminal,
     rows: 24,
     columns: 80,
+    settings: [exec.EnvVar { name: "HOME", value: "." }],  // so the real book is left alone
     input_permit: exec.any_input(),
   }
 
@@ -34,6 +36,7 @@ fn main() {
   terminal.add("d".bytes)
   wait_for(terminal, edit screen, "60/60 centered ticks")
   wait_for(terminal, edit screen, "0 of 2 potted")
+  if io.read_text(".lying-bubble") != "1 >{".".repeat(59)}\n" { panic("the game wasn't saved") }
   terminal.add("q".bytes)
 
   // Read to the end, since it can't end while the terminal's buffer is full.
