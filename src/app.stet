@@ -6,6 +6,9 @@ import ./game
 import ./job { Job }
 import ./plans { JobNumber, job_count }
 
+// Where a job's strokes come from. Only my own games count.
+pub type Mode = own | watching(recording: List<Side?>)
+
 // A save is due from when a game is scored until it has been tried.
 pub type Saving = done | due | failed
 
@@ -13,6 +16,7 @@ pub type App {
   pub readonly selected: JobNumber = 0,
   pub readonly job: Job? = none,          // The menu shows when there's none.
   pub readonly is_running: Bool = false,  // A job waits for a stroke, at first and after a pause.
+  pub readonly mode: Mode = :own,
   pub readonly book: Book,
   pub readonly saving: Saving = :done,
   stroke: Side? = none,  // the latest key since the last tick
@@ -52,10 +56,33 @@ pub fn App.move_selection(edit self, by: Int) {
   @selected = (@selected + by).floor_mod(job_count)
 }
 
-// Starts the selected job, or starts it again.
+// Starts the selected job afresh, as my own game.
 pub fn App.start(edit self) {
   @job = Job.new(plans.all[@selected])
+  @mode = :own
   @pause()
+}
+
+fn App.watch(edit self, take recording: List<Side?>) {
+  @start()
+  @mode = :watching(recording)
+  @is_running = true
+}
+
+pub fn App.replay_best(edit self) {
+  if @book.points_game(@selected) is some(best) { @watch(best.strokes) }
+}
+
+// Replays the game that has just been scored. Before the score, this does nothing.
+pub fn App.replay_last(edit self) {
+  if @job is some(current) and current.final_score() is not none { @watch(current.strokes) }
+}
+
+pub fn App.retry(edit self) {
+  match @mode {
+    :own => @start()
+    :watching(recording) => @watch(recording)
+  }
 }
 
 pub fn App.leave_job(edit self) {
@@ -83,10 +110,14 @@ pub fn App.toggle_pause(edit self) {
   if @is_running { @pause() } else { @is_running = true }
 }
 
+fn next_stroke(job: Job, mode: Mode, key: Side?) -> Side? {
+  if mode is :watching(recording) { job.next_stroke_in(recording) } else { key }
+}
+
 pub fn App.tick(edit self) {
   // The tick that finishes a job keeps the better points and the more stars. Others earn nothing.
   spec was = (old @book).best(old @selected)
-  spec could_earn = (old @job) is some(earlier) and not earlier.is_over()
+  spec could_earn = (old @mode) is :own and (old @job) is some(earlier) and not earlier.is_over()
   claim @selected == old @selected
   claim if could_earn and @job is some(current) and current.final_score() is some(score) {
     @book.best(@selected).points == max(was.points, score.points())
@@ -95,27 +126,30 @@ pub fn App.tick(edit self) {
     @book == old @book
   }
 
-  // Until the screws, a tick is one move of the bubble, by the player's stroke, and one reading.
+  // Until the screws, a tick is one move of the bubble, by one stroke, and one reading.
   claim if (old @job) is some(earlier) and not earlier.is_fixed() {
     @job is some(current)
-      and current.bubble == earlier.bubble.after(earlier.tilt, old @stroke)
+      and current.bubble
+        == earlier.bubble.after(earlier.tilt, next_stroke(earlier, old @mode, old @stroke))
       and current.carpenter == earlier.carpenter.after(current.bubble.position)
   }
 
   edit current = @job else return
-  was_scored = current.final_score() is not none
-  current.tick(@stroke.take())
-  if not was_scored and game.of(@selected, current) is some(finished) {
+  can_count = @mode is :own and current.final_score() is none
+  current.tick(next_stroke(current, @mode, @stroke.take()))
+  if can_count and game.of(@selected, current) is some(finished) {
     @book.add(finished)
     @saving = :due
   }
 }
 
-// Once the screws are in, this skips to the score. From the score it goes to the next job, or to
-// the menu after the last.
+// Once the screws are in, this skips to the score. From my own score it goes to the next job, or to
+// the menu after the last. From one that doesn't count, it lets me play that job.
 pub fn App.move_on(edit self) {
   if @job?.final_score() is none {
     while @job is some(current) and current.is_fixed() and current.final_score() is none { @tick() }
+  } else if @mode is not :own {
+    @start()
   } else {
     @leave_job()
     if @selected + 1 < job_count {

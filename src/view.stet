@@ -1,10 +1,11 @@
 // What the screen shows, and what each key does.
 import extra/term_ui as ui
 import extra/tui { Frame }
-import ./app { App }
+import ./app { App, Mode }
 import ./close_up
 import ./invoice
 import ./job { Job }
+import ./mark
 import ./menu
 import ./paint {
   bold, brass, centered, chalk, danger, degrees, ink, shadow, stage_columns, stage_rows,
@@ -42,6 +43,7 @@ fn menu_keys(edit app: App) {
   if ui.is_pressed(:up) or is_typed('w') { app.move_selection(-1) }
   if ui.is_pressed(:down) or is_typed('s') { app.move_selection(1) }
   if ui.is_pressed(:enter) { app.start() }
+  if is_typed('b') { app.replay_best() }
 }
 
 fn job_keys(edit app: App) {
@@ -49,7 +51,8 @@ fn job_keys(edit app: App) {
   if ui.is_pressed(:right) or is_typed('d') { app.swim(:right) }
   if is_typed('p') or ui.is_pressed(:char(' ')) { app.toggle_pause() }
   if ui.is_pressed(:enter) { app.move_on() }
-  if is_typed('r') { app.start() }
+  if is_typed('r') { app.retry() }
+  if is_typed('v') { app.replay_last() }
   if is_typed('m') or ui.is_pressed(:escape) { app.leave_job() }
 }
 
@@ -66,7 +69,7 @@ fn draw(edit frame: Frame, app: App) {
   } else {
     menu.draw(edit stage, app)
     draw_save_warning(edit stage, app)
-    centered(edit stage, keys_row, "↑ ↓ choose   Enter start   q quit", ink(shadow))
+    centered(edit stage, keys_row, "↑ ↓ choose   Enter start   b best game   q quit", ink(shadow))
   }
 
   paint.clear(edit frame)
@@ -79,12 +82,17 @@ fn draw_job(edit frame: Frame, current: Job, app: App) {
   goal = "Dare: leave it {degrees(plan.dare)} crooked"
   frame.put(stage_columns - 1 - goal.char_count(), 0, goal, ink(shadow))
   close_up.draw(edit frame, current)
+  mark.draw(edit frame, app.mode, current)
   scene.draw(edit frame, current)
 
   if current.final_score() is some(score) {
     invoice.draw(edit frame, current, score)
     draw_save_warning(edit frame, app)
-    centered(edit frame, keys_row, "Enter move on   r retry   m menu   q quit", bold(chalk))
+    if app.mode is not :own {
+      centered(edit frame, hint_row, "Doesn't count", bold(paint.spirit))
+    }
+
+    centered(edit frame, keys_row, "{keys_at_score(app.mode)}   m menu   q quit", bold(chalk))
     return
   }
 
@@ -98,7 +106,18 @@ fn draw_job(edit frame: Frame, current: Job, app: App) {
     centered(edit frame, hint_row, plan.hint, ink(chalk))
   }
 
-  centered(edit frame, keys_row, "← → swim   p pause   r retry   m menu   q quit", ink(shadow))
+  keys = keys_in_job(app.mode)
+  centered(edit frame, keys_row, "{keys}   m menu   q quit", ink(shadow))
+}
+
+table keys_in_job(mode: Mode) -> Str {
+  :own         => "← → swim   p pause   r retry"
+  :watching(_) => "p pause   r restart"
+}
+
+table keys_at_score(mode: Mode) -> Str {
+  :own         => "Enter move on   v replay   r retry"
+  :watching(_) => "Enter play it   v replay   r restart"
 }
 
 fn draw_save_warning(edit frame: Frame, app: App) {

@@ -6,7 +6,7 @@ import ./bubble { Tilt }
 import ./job { tilted }
 import ./marble { room_reach }
 import ./plans { JobNumber, Plan }
-import ./playing { Pile, bubble_column, colors_of, columns_with, line_of, pile_at }
+import ./playing { Bursts, Pile, bubble_column, colors_of, columns_with, line_of, pile_at }
 
 with Fs, Disk, FileInfo, FileControl = FakeDisk.new(), Log = FakeLog.new()
 
@@ -561,11 +561,15 @@ test "the book keeps the games with the most points and the most stars, and the 
   expect Fs.files["book"] == file_of([line_of(2, "<", 10, 258), line_of(2, "<", 288, 0)])
   player.press("m")
   expect player.best(2) == "★ ☆ ☆ 508"
+  player.press("b")
+  expect player.wait_for_score() == 508
 
-  player.press("\r")
+  player.press("m\r")
   expect player.dash(right, 20) == 612 and Fs.files["book"] == file_of([line_of(2, ">", 20, 255)])
   player.press("r")
   expect player.dash(left, 15) == 612 and Fs.files["book"] == file_of([line_of(2, ">", 20, 255)])
+  player.press("v")
+  expect player.ticks_to_screws() == 271 and player.job().strokes[0] == :left
 }
 
 test "two windows keep each other's records" {
@@ -590,4 +594,164 @@ test "after a save fails, the score and the menu say so until a later one works"
   player.press("m")
   expect not player.screen().contains("Not saved")
   expect Fs.files["book"] == file_of([first_job_408, third_job_608])
+}
+
+// How many more ticks go by until the screen shows the screws.
+fn Player.ticks_to_screws(edit self) -> Int {
+  var ticks = 0
+  while not @screen().contains("The bubble never lies!") {
+    @wait(1)
+    ticks += 1
+  }
+
+  ticks
+}
+
+const mark_row = 6
+
+fn Player.mark(edit self) -> Text { copy @screen().lines()[mark_row].trim() }
+
+// A player who has just asked for the replay of a game from an earlier sitting.
+fn Player.watching(line: Str) -> Player {
+  Fs.files["book"] = file_of([line])
+  var player = Player.at_menu()
+  player.press("b")
+  player
+}
+
+test "b replays the selected job's game if it has one, and that doesn't count" {
+  Fs.files["book"] = file_of([first_job_408])
+  var player = Player.at_menu()
+  player.press(down)
+  menu_screen = player.screen()
+  player.press("b")
+  player.wait(5)
+  expect player.screen() == menu_screen
+
+  Fs.files.clear()  // A save would bring it back.
+  player.press(up + each("b", "B"))
+  expect player.mark() == "Replay" and not player.screen().contains("Waiting for you")
+  expect player.ticks_to_screws() == 258 and player.wait_for_score() == 408
+  expect player.screen().contains("Doesn't count") and Fs.files.is_empty()
+}
+
+// The screen, without the mark and the two lines at the bottom.
+fn Player.picture(edit self) -> Text {
+  screen = @screen()
+  rows = screen.lines()
+  (rows[..mark_row] + rows[mark_row + 1..hint_row]).join("\n")
+}
+
+type ShortBursts = Bursts where it.size <= 4
+
+test "a replay shows what was played, at once or next time, whatever the pauses" (
+  number: JobNumber,
+  bursts: ShortBursts,
+  is_next_time: Bool,
+) {
+  set_time_limit(120s)
+  var player = Player.at_job(number + 1), pictures = List<Text>()
+  for (stroke, ticks) in bursts {
+    player.press(left + "p")  // The pause drops this stroke.
+    player.wait(2)
+    player.press("p")
+    for _ in 0..ticks {
+      if stroke is some(side) {
+        player.press(if side == :left { "da" } else { "ad" })
+      }
+
+      player.wait(1)
+      pictures.push(player.picture())
+    }
+  }
+
+  if bursts.is_empty() { player.press("p") }
+  while player.job().final_score() is none {
+    player.wait(1)
+    pictures.push(player.picture())
+  }
+
+  if is_next_time { player = Player.at_menu() }
+  player.press(if is_next_time { down.repeat(number) + "b" } else { "v" })
+  for at, picture in pictures {
+    if at % 37 == 5 {
+      player.press("p")
+      player.wait(2)
+      player.press("p")
+    }
+
+    player.wait(1)
+    expect player.picture() == picture
+  }
+}
+
+test "each watched stroke has its own arrow, for eight ticks" {
+  var player = Player.new()
+  player.tap(right, times: 1, period: 1)
+  player.tap(left, times: 1, period: 1)
+  expect player.mark() == ""
+  _ = player.wait_for_score()
+  player.press("v")
+  for ticks in 1..=12 {
+    player.wait(1)
+    arrows = [if 2 <= ticks <= 9 { "←" } else { "" }, if ticks <= 8 { "→" } else { "" }]
+    expect player.mark().replace(" ", "") == arrows.join("Replay")
+  }
+}
+
+test "the last arrows go away after the screws" {
+  var player = Player.watching(line_of(1, ">", 278, 0))
+  expect player.ticks_to_screws() == 278 and player.mark().count("→") == 8
+  player.wait(8)
+  expect player.mark() == "Replay"
+}
+
+test "v does nothing before the score" {
+  var player = Player.new()
+  player.hold(300, 45)
+  if each(true, false) {
+    while not player.job().is_fixed() { player.hold(0, 1) }
+  }
+
+  before = player.screen()
+  player.press("v")
+  expect player.screen() == before
+}
+
+test "r starts a replay again at once, from its middle or its score" {
+  var player = Player.watching(first_job_408)
+  fresh = player.screen()
+  player.wait(each(20, 300))
+  player.press("r")
+  expect player.screen() == fresh and player.ticks_to_screws() == 258
+}
+
+test "a small terminal pauses a replay, and m leaves it" {
+  var player = Player.watching(first_job_408)
+  player.wait(5)
+  player.session.resize((79, 24))
+  expect player.screen().contains("at least 80 by 24")
+  player.wait(20)
+  player.session.resize((80, 24))
+  player.wait(20)
+  expect player.screen().contains("Waiting for you")
+  player.press("p")
+  expect player.ticks_to_screws() == 253
+  player.press("m\r")
+  expect player.screen() == Player.new().screen()
+}
+
+test "Enter skips to a replay's score once the screws are in, and then starts my own game" {
+  var player = Player.new()
+  fresh = player.screen()
+  player.hold(300, 45)
+  while not player.job().is_fixed() { player.hold(0, 1) }
+  points = player.wait_for_score()
+  player.press("v\r")
+  expect player.ticks_to_screws() > 45 and not player.screen().contains("Score")
+  player.press("\r")
+  expect player.screen().contains("Doesn't count")
+    and player.job().final_score()?.points() == points
+  player.press("\r")
+  expect player.screen() == fresh
 }
