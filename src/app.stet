@@ -3,11 +3,13 @@ import ./book { Book }
 import ./book_file
 import ./bubble { Side }
 import ./game
+import ./lessons
 import ./job { Job }
 import ./plans { JobNumber, job_count }
 
 // Where a job's strokes come from. Only my own games count.
-pub type Mode = own | watching(recording: List<Side?>)
+pub type Mode = own | watching(Showing, recording: List<Side?>)
+pub type Showing = replay | lesson
 
 // A save is due from when a game is scored until it has been tried.
 pub type Saving = done | due | failed
@@ -63,25 +65,29 @@ pub fn App.start(edit self) {
   @pause()
 }
 
-fn App.watch(edit self, take recording: List<Side?>) {
+fn App.watch(edit self, showing: Showing, take recording: List<Side?>) {
   @start()
-  @mode = :watching(recording)
+  @mode = :watching(showing, recording)
   @is_running = true
 }
 
+pub fn App.watch_lesson(edit self) { @watch(:lesson, lessons.of(@selected).strokes) }
+
 pub fn App.replay_best(edit self) {
-  if @book.points_game(@selected) is some(best) { @watch(best.strokes) }
+  if @book.points_game(@selected) is some(best) { @watch(:replay, best.strokes) }
 }
 
 // Replays the game that has just been scored. Before the score, this does nothing.
 pub fn App.replay_last(edit self) {
-  if @job is some(current) and current.final_score() is not none { @watch(current.strokes) }
+  if @job is some(current) and current.final_score() is not none {
+    @watch(:replay, current.strokes)
+  }
 }
 
 pub fn App.retry(edit self) {
   match @mode {
     :own => @start()
-    :watching(recording) => @watch(recording)
+    :watching(showing, recording) => @watch(showing, recording)
   }
 }
 
@@ -111,7 +117,7 @@ pub fn App.toggle_pause(edit self) {
 }
 
 fn next_stroke(job: Job, mode: Mode, key: Side?) -> Side? {
-  if mode is :watching(recording) { job.next_stroke_in(recording) } else { key }
+  if mode is :watching(_, recording) { job.next_stroke_in(recording) } else { key }
 }
 
 pub fn App.tick(edit self) {

@@ -16,8 +16,8 @@ const arrow_start = 6
 pub fn draw(edit frame: Frame, mode: Mode, job: Job) {
   match mode {
     :own => {}
-    :watching(_) => {
-      centered(edit frame, row, "Replay", bold(spirit))
+    :watching(showing, _) => {
+      centered(edit frame, row, if showing == :lesson { "Lesson" } else { "Replay" }, bold(spirit))
       draw_arrows(edit frame, job)
     }
   }

@@ -44,6 +44,7 @@ fn menu_keys(edit app: App) {
   if ui.is_pressed(:down) or is_typed('s') { app.move_selection(1) }
   if ui.is_pressed(:enter) { app.start() }
   if is_typed('b') { app.replay_best() }
+  if is_typed('l') { app.watch_lesson() }
 }
 
 fn job_keys(edit app: App) {
@@ -69,7 +70,7 @@ fn draw(edit frame: Frame, app: App) {
   } else {
     menu.draw(edit stage, app)
     draw_save_warning(edit stage, app)
-    centered(edit stage, keys_row, "↑ ↓ choose   Enter start   b best game   q quit", ink(shadow))
+    centered(edit stage, keys_row, keys_in_menu, ink(shadow))
   }
 
   paint.clear(edit frame)
@@ -110,14 +111,16 @@ fn draw_job(edit frame: Frame, current: Job, app: App) {
   centered(edit frame, keys_row, "{keys}   m menu   q quit", ink(shadow))
 }
 
+const keys_in_menu = "↑ ↓ choose   Enter start   b best game   l lesson   q quit"
+
 table keys_in_job(mode: Mode) -> Str {
-  :own         => "← → swim   p pause   r retry"
-  :watching(_) => "p pause   r restart"
+  :own            => "← → swim   p pause   r retry"
+  :watching(_, _) => "p pause   r restart"
 }
 
 table keys_at_score(mode: Mode) -> Str {
-  :own         => "Enter move on   v replay   r retry"
-  :watching(_) => "Enter play it   v replay   r restart"
+  :own            => "Enter move on   v replay   r retry"
+  :watching(_, _) => "Enter play it   v replay   r restart"
 }
 
 fn draw_save_warning(edit frame: Frame, app: App) {

@@ -755,3 +755,30 @@ test "Enter skips to a replay's score once the screws are in, and then starts my
   player.press("\r")
   expect player.screen() == fresh
 }
+
+test "each lesson ends with three stars, which don't count" {
+  var player = Player.at_menu()
+  for number in 1..=6 {
+    player.press("l")
+    expect player.mark() == "Lesson" and player.screen().contains("Job {number} of 6")
+    _ = player.ticks_to_screws()
+    player.press(left)
+    _ = player.wait_for_score()
+    player.tap(left, times: 1, period: 8)
+    expect player.mark() == "Lesson" and player.screen().count("★") == 3
+    expect player.screen().contains("Doesn't count")
+    player.press("m" + down)
+  }
+
+  expect player.screen().contains("Total 0") and Fs.files.is_empty()
+}
+
+test "at a lesson's score, r shows the lesson again and v shows it as a replay" {
+  (key, expected) = each(("r", "Lesson"), ("v", "Replay"))
+  var player = Player.at_menu()
+  player.press("l")
+  ticks = player.ticks_to_screws()
+  _ = player.wait_for_score()
+  player.press(key)
+  expect player.mark() == expected and player.ticks_to_screws() == ticks
+}

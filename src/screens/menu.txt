@@ -21,4 +21,4 @@
 
                                                        Total 0
 
-                ↑ ↓ choose   Enter start   b best game   q quit
+           ↑ ↓ choose   Enter start   b best game   l lesson   q quit
