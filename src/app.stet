@@ -8,7 +8,11 @@ import ./job { Job }
 import ./plans { JobNumber, job_count }
 
 // Where a job's strokes come from. Only my own games count.
-pub type Mode = own | watching(Showing, recording: List<Side?>)
+pub type Mode =
+  | own
+  | watching(Showing, recording: List<Side?>)
+  | practice(from: Job)  // the job just before the stroke with which I took over
+
 pub type Showing = replay | lesson
 
 // A save is due from when a game is scored until it has been tried.
@@ -88,16 +92,26 @@ pub fn App.retry(edit self) {
   match @mode {
     :own => @start()
     :watching(showing, recording) => @watch(showing, recording)
+    :practice(from) => {
+      @job = from
+      @pause()
+    }
   }
 }
 
 pub fn App.leave_job(edit self) {
   @job = none
+  @mode = :own
   @pause()
 }
 
+// While I'm watching, this takes over, unless the screws are in.
 pub fn App.swim(edit self, side: Side) {
   claim @job == old @job
+
+  if @mode is :watching(_, _) and @job is some(current) and not current.is_fixed() {
+    @mode = :practice(current)
+  }
 
   @stroke = side
   @is_running = true

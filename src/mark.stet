@@ -20,6 +20,7 @@ pub fn draw(edit frame: Frame, mode: Mode, job: Job) {
       centered(edit frame, row, if showing == :lesson { "Lesson" } else { "Replay" }, bold(spirit))
       draw_arrows(edit frame, job)
     }
+    :practice(_) => centered(edit frame, row, "Practice", bold(spirit))
   }
 }
 

@@ -107,20 +107,23 @@ fn draw_job(edit frame: Frame, current: Job, app: App) {
     centered(edit frame, hint_row, plan.hint, ink(chalk))
   }
 
-  keys = keys_in_job(app.mode)
+  keys = keys_in_job(app.mode, current.is_fixed())
   centered(edit frame, keys_row, "{keys}   m menu   q quit", ink(shadow))
 }
 
 const keys_in_menu = "↑ ↓ choose   Enter start   b best game   l lesson   q quit"
 
-table keys_in_job(mode: Mode) -> Str {
-  :own            => "← → swim   p pause   r retry"
-  :watching(_, _) => "p pause   r restart"
+table keys_in_job(mode: Mode, is_fixed: Bool) -> Str {
+  :own            | _     => "← → swim   p pause   r retry"
+  :watching(_, _) | false => "← → take over   p pause   r restart"
+  :watching(_, _) | true  => "p pause   r restart"
+  :practice(_)    | _     => "← → swim   p pause   r rewind"
 }
 
 table keys_at_score(mode: Mode) -> Str {
   :own            => "Enter move on   v replay   r retry"
   :watching(_, _) => "Enter play it   v replay   r restart"
+  :practice(_)    => "Enter play it   v replay   r rewind"
 }
 
 fn draw_save_warning(edit frame: Frame, app: App) {

@@ -782,3 +782,109 @@ test "at a lesson's score, r shows the lesson again and v shows it as a replay" 
   player.press(key)
   expect player.mark() == expected and player.ticks_to_screws() == ticks
 }
+
+fn is_same(one: Job, other: Job) -> Bool {
+  (one.strokes, one.ticks, one.bubble, one.tilt, one.marbles)
+    == (other.strokes, other.ticks, other.bubble, other.tilt, other.marbles)
+}
+
+// Takes over the 408 game after its tenth tick, and holds → down until the score.
+fn Player.practiced() -> Player {
+  var player = Player.watching(first_job_408)
+  player.wait(10)
+  if each(true, false) { player.press("p") }
+  player.press(right)
+  expect player.mark() == "Practice"
+  expect player.hold_down(right) == 510 and player.job().strokes.size == 278
+  expect player.screen().count("★") == 3 and player.screen().contains("Doesn't count")
+  player
+}
+
+test "r goes back to just before I took over, and practice never counts" {
+  var watcher = Player.watching(first_job_408), player = Player.practiced()
+  watcher.wait(10)
+  watcher.press("p")
+  for _ in 0..2 {
+    player.press("r")
+    player.wait(5)
+    expect player.picture() == watcher.picture() and is_same(player.job(), watcher.job())
+    expect player.mark() == "Practice" and player.screen().contains("Waiting for you")
+    player.tap(left, times: 3, period: 4)
+  }
+
+  player.press(left + "rp")
+  expect player.wait_for_score() == 408 and player.screen().contains("Doesn't count")
+  player.press("m")
+  expect player.best(1) == "★ ★ ☆ 408" and Fs.files["book"] == file_of([first_job_408])
+}
+
+test "Enter at a practice's score starts the job afresh, and that game counts" {
+  var player = Player.practiced()
+  if each(true, false) {
+    player.press("rp")
+    expect player.wait_for_score() == 408
+  }
+
+  player.press("\r")
+  expect player.screen() == Player.new().screen()
+  expect player.hold_down(right) == 510 and not player.screen().contains("Doesn't count")
+  player.press("m")
+  expect player.best(1) == "★ ★ ★ 510" and Fs.files["book"] == file_of([line_of(1, ">", 278, 0)])
+}
+
+test "v replays a practice from the job's first tick, and that doesn't count either" {
+  var player = Player.practiced()
+  player.press("v")
+  expect player.mark() == "Replay" and player.ticks_to_screws() == 278
+  expect player.wait_for_score() == 510 and Fs.files["book"] == file_of([first_job_408])
+}
+
+test "the key that takes over is the next stroke, and the rest of the recording is dropped" {
+  watched = each(0, 4, 277)
+  var player = Player.watching(line_of(1, ">", 278, 0)), expected = Job.new(plans.all[0])
+  Fs.files.clear()  // A save would bring it back.
+  player.wait(watched)
+  _ = player.dash(left, 1)
+
+  for _ in 0..watched { expected.tick(:right) }
+  expected.tick(:left)
+  while expected.final_score() is none { expected.tick(none) }
+  expect is_same(player.job(), expected) and player.mark() == "Practice" and Fs.files.is_empty()
+}
+
+test "after the screws, a swimming key only ends a replay's pause" {
+  var player = Player.at_menu()
+  player.press(down + "l")
+  _ = player.ticks_to_screws()
+  player.press("p")
+  expect player.screen().contains("Waiting for you")
+  player.press(left)
+  expect player.mark().contains("Lesson") and not player.screen().contains("Waiting for you")
+}
+
+fn Player.keys(edit self) -> Text { copy @screen().lines()[keys_row].trim() }
+
+test "watching and practice list their own keys" {
+  var player = Player.at_menu()
+  player.press(down + "l")
+  expect player.keys() == "← → take over   p pause   r restart   m menu   q quit"
+  _ = player.ticks_to_screws()
+  expect player.keys() == "p pause   r restart   m menu   q quit"
+  player.press("\r")
+  expect player.keys() == "Enter play it   v replay   r restart   m menu   q quit"
+  player.press("ra")
+  expect player.keys() == "← → swim   p pause   r rewind   m menu   q quit"
+  _ = player.wait_for_score()
+  expect player.keys() == "Enter play it   v replay   r rewind   m menu   q quit"
+}
+
+test "a score that doesn't count still warns of a failed save, and doesn't try it again" {
+  var player = Player.new()
+  Fs.files["book"] = file_of(["oops"])
+  expect player.dash(right, 10) == 408
+  Fs.files.clear()
+  player.press(each("v", "vd"))
+  _ = player.wait_for_score()
+  expect player.screen().contains("Doesn't count") and player.screen().contains("Not saved")
+  expect Fs.files.is_empty()
+}
