@@ -39,7 +39,7 @@ fn run_on_screen(edit app: App, book_path: Path?) -> ui.Ending {
   ending
 }
 
-fn main() -> u8 {
+pub fn main() -> u8 {
   options = cli.read<Options>("lying-bubble") catch e { return cli.report(e) }
   book_path = options.book?.path() else settings.path("HOME/.lying-bubble")
   var records = Book.new()

@@ -1,6 +1,7 @@
 // Types into the built program, PROGRAM, on a terminal of its own, and checks what it draws.
 //
-// Keep this to starting, one short job and quitting. Test whole screens with a ui.Session.
+// Keep this to starting on a long book, one short job and quitting. Test whole screens with a
+// ui.Session.
 import exec
 import io
 import net
@@ -18,6 +19,8 @@ fn wait_for(terminal: net.Conn, edit screen: tui.Pane, text: Str) {
 
 fn main() {
   program = settings.program("PROGRAM") else panic("PROGRAM isn't set")
+  hour = "1 {(">".repeat(10) + ".".repeat(30)).repeat(1800)}{".".repeat(226)}\n"
+  io.save(".lying-bubble", hour)
   options = exec.Start {
     input: :terminal,
     output: :terminal,
@@ -27,16 +30,20 @@ fn main() {
     input_permit: exec.any_input(),
   }
 
+  started_at = Clock.monotonic()
   :started(child) = exec.start(program, options) else panic("it didn't start")
   terminal = Exec.stream(child, :input) else panic("it has no terminal")
   var screen = tui.Pane.new(80, 24, 0)
   wait_for(terminal, edit screen, "Enter start")
+  wait_for(terminal, edit screen, "★ ★ ☆     400")
+  if Clock.monotonic() - started_at > 2s { panic("an hour's game held up the menu") }
   terminal.add("\r".bytes)
   wait_for(terminal, edit screen, "(o.o)")
+  io.remove(".lying-bubble")  // The save brings it back, since the next game is worse.
   terminal.add("d".bytes)
   wait_for(terminal, edit screen, "60/60 centered ticks")
   wait_for(terminal, edit screen, "0 of 2 potted")
-  if io.read_text(".lying-bubble") != "1 >{".".repeat(59)}\n" { panic("the game wasn't saved") }
+  if io.read_text(".lying-bubble") != hour { panic("the book wasn't saved") }
   terminal.add("q".bytes)
 
   // Read to the end, since it can't end while the terminal's buffer is full.
