@@ -3,8 +3,8 @@ import ./book { Book }
 import ./book_file
 import ./bubble { Side }
 import ./game
-import ./lessons
 import ./job { Job }
+import ./lessons
 import ./plans { JobNumber, job_count }
 
 // Where a job's strokes come from. Only my own games count.
@@ -29,14 +29,10 @@ pub type App {
 }
   // The job that's being played is the selected one, so its score is kept under its own number.
   claim if @job is some(current) { current.plan == plans.all[@selected] }
+  claim if @mode is :practice(from) { @job is not none and from.plan == plans.all[@selected] }
 
   // No best score ever goes down.
-  claim every method {
-    every number in 0..job_count {
-      was = (old @book).best(number)
-      @book.best(number).points >= was.points and @book.best(number).stars >= was.stars
-    }
-  }
+  claim every method { @book.is_as_good_as(old @book) }
 
   // A save takes in other windows' games. Apart from that, no job's best is changed by playing
   // another, and only a finished job changes the book.

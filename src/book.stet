@@ -11,6 +11,16 @@ data Record { points_game: Game, stars_game: Game }
 pub type Book { records: List<Record?> }
   claim @records.size == job_count
 
+  // Each game is kept under its own job, and neither beats the other at what that one is kept for.
+  claim every number, kept in @records {
+    if kept is some(record) {
+      record.points_game.number == number
+        and record.stars_game.number == number
+        and record.points_game.points >= record.stars_game.points
+        and record.stars_game.stars >= record.points_game.stars
+    }
+  }
+
 // The first bad line of a book, counting from 1.
 pub data BadLine { number: Int }
 
@@ -25,10 +35,33 @@ pub fn Book.best(self, number: JobNumber) -> Best {
   Best { points: record.points_game.points, stars: record.stars_game.stars }
 }
 
-pub fn Book.points_game(self, number: JobNumber) -> Game? { @records[number]?.points_game }
+// Whether every job has at least the points and the stars here that it has in the other book.
+pub spec fn Book.is_as_good_as(self, other: Book) -> Bool {
+  every number in 0..job_count {
+    @best(number).points >= other.best(number).points
+      and @best(number).stars >= other.best(number).stars
+  }
+}
+
+pub fn Book.points_game(self, number: JobNumber) -> Game? {
+  claim (result?.points else 0) == @best(number).points
+  claim if result is some(found) { found.number == number }
+
+  @records[number]?.points_game
+}
 
 // Takes in a game that's later than all the others, so it loses a full tie.
 pub fn Book.add(edit self, later: Game) {
+  claim every number in 0..job_count {
+    was = (old self).best(number)
+    if number == later.number {
+      @best(number).points == max(was.points, later.points)
+        and @best(number).stars == max(was.stars, later.stars)
+    } else {
+      @best(number) == was
+    }
+  }
+
   if edit @records[later.number] is some(record) {
     if (later.points, later.stars) > (record.points_game.points, record.points_game.stars) {
       record.points_game = later
@@ -43,7 +76,15 @@ pub fn Book.add(edit self, later: Game) {
 }
 
 pub fn Book.add_all(edit self, later: Book) {
-  for kept in later.records {
+  claim @is_as_good_as(old self) and @is_as_good_as(later)
+
+  for done, kept in later.records {
+    invariant @is_as_good_as(old self)
+    invariant every number in 0..done {
+      @best(number).points >= later.best(number).points
+        and @best(number).stars >= later.best(number).stars
+    }
+
     record = kept else continue
     @add(record.points_game)
     @add(record.stars_game)
