@@ -46,6 +46,18 @@ pub type App {
     @book == old @book or (@job is some(current) and current.is_over())
   }
 
+  // Watching and practice never change the book, or call for a save.
+  claim every method except [save_if_due] {
+    (old @mode) is :own or (@book == old @book and @saving == old @saving)
+  }
+
+  // A game that's under way is my own only if it was already, so it has been since its first tick.
+  claim every method {
+    if @mode is :own and @job is some(current) and current.ticks > 0 {
+      (old @mode) is :own and (old @job) is some(earlier) and earlier.ticks <= current.ticks
+    }
+  }
+
 pub fn App.new(take records: Book = Book.new()) -> App {
   claim result.book == old records
 
@@ -85,6 +97,9 @@ pub fn App.replay_last(edit self) {
 }
 
 pub fn App.retry(edit self) {
+  claim @mode == old @mode
+  claim if @mode is :practice(from) { @job == from and not @is_running and @stroke is none }
+
   match @mode {
     :own => @start()
     :watching(showing, recording) => @watch(showing, recording)
@@ -103,7 +118,12 @@ pub fn App.leave_job(edit self) {
 
 // While I'm watching, this takes over, unless the screws are in.
 pub fn App.swim(edit self, side: Side) {
-  claim @job == old @job
+  claim @job == old @job and @stroke == side and @is_running
+  claim if (old @mode) is :watching(_, _) and @job is some(current) and not current.is_fixed() {
+    @mode is :practice(from) and from == current
+  } else {
+    @mode == old @mode
+  }
 
   if @mode is :watching(_, _) and @job is some(current) and not current.is_fixed() {
     @mode = :practice(current)
@@ -114,14 +134,14 @@ pub fn App.swim(edit self, side: Side) {
 }
 
 pub fn App.pause(edit self) {
-  claim @job == old @job
+  claim @job == old @job and @mode == old @mode
 
   @stroke = none
   @is_running = false
 }
 
 pub fn App.toggle_pause(edit self) {
-  claim @job == old @job
+  claim @job == old @job and @mode == old @mode
 
   if @is_running { @pause() } else { @is_running = true }
 }
@@ -134,19 +154,27 @@ pub fn App.tick(edit self) {
   // The tick that finishes a job keeps the better points and the more stars. Others earn nothing.
   spec was = (old @book).best(old @selected)
   spec could_earn = (old @mode) is :own and (old @job) is some(earlier) and not earlier.is_over()
-  claim @selected == old @selected
+  claim @selected == old @selected and @mode == old @mode
   claim if could_earn and @job is some(current) and current.final_score() is some(score) {
     @book.best(@selected).points == max(was.points, score.points())
       and @book.best(@selected).stars == max(was.stars, score.stars().count(is_earned => is_earned))
+      and @saving is :due
   } else {
-    @book == old @book
+    @book == old @book and @saving == old @saving
   }
 
-  // Until the screws, a tick is one move of the bubble, by one stroke, and one reading.
+  // Until the screws, a tick is one move of the bubble, by one stroke, and one reading. The stroke
+  // is mine unless I'm watching, and it's the one that's recorded.
   claim if (old @job) is some(earlier) and not earlier.is_fixed() {
+    stroke = if @mode is :watching(_, recording) {
+      earlier.next_stroke_in(recording)
+    } else {
+      old @stroke
+    }
+
     @job is some(current)
-      and current.bubble
-        == earlier.bubble.after(earlier.tilt, next_stroke(earlier, old @mode, old @stroke))
+      and current.strokes == earlier.strokes + [stroke]
+      and current.bubble == earlier.bubble.after(earlier.tilt, stroke)
       and current.carpenter == earlier.carpenter.after(current.bubble.position)
   }
 
@@ -177,6 +205,10 @@ pub fn App.move_on(edit self) {
 
 // With no path, there's nowhere to keep the book, so saving fails.
 pub fn App.save_if_due(edit self, path: Path?) {
+  claim if (old @saving) is not :due {
+    book_file.save never called and @book == old @book and @saving == old @saving
+  }
+
   if @saving is not :due { return }
   @saving = :failed
   file = path else return
