@@ -31,6 +31,9 @@ pub type App {
   claim if @job is some(current) { current.plan == plans.all[@selected] }
   claim if @mode is :practice(from) { @job is not none and from.plan == plans.all[@selected] }
 
+  // What I'm watching has had its recording's strokes and no others, whatever keys I've pressed.
+  claim if @mode is :watching(_, recording) { @job is some(current) and current.follows(recording) }
+
   // No best score ever goes down.
   claim every method { @book.is_as_good_as(old @book) }
 
@@ -86,11 +89,21 @@ fn App.watch(edit self, showing: Showing, take recording: List<Side?>) {
 pub fn App.watch_lesson(edit self) { @watch(:lesson, lessons.of(@selected).strokes) }
 
 pub fn App.replay_best(edit self) {
+  claim @selected == old @selected
+  claim if @book.points_game(@selected) is some(best) {
+    @mode is :watching(:replay, recording) and recording == best.strokes and @job?.ticks == 0
+  }
+
   if @book.points_game(@selected) is some(best) { @watch(:replay, best.strokes) }
 }
 
 // Replays the game that has just been scored. Before the score, this does nothing.
 pub fn App.replay_last(edit self) {
+  claim @selected == old @selected
+  claim if (old @job) is some(ended) and ended.is_over() {
+    @mode is :watching(:replay, recording) and recording == ended.strokes and @job?.ticks == 0
+  }
+
   if @job is some(current) and current.final_score() is not none {
     @watch(:replay, current.strokes)
   }

@@ -13,6 +13,8 @@ pub type Game {
 
 // The game that was played in a job, or none if that has no score yet.
 pub fn of(number: JobNumber, job: Job) -> Game? {
+  claim if result is some(found) { found.number == number and found.strokes == job.strokes }
+
   score = try job.final_score()
   stars = score.stars().count(is_earned => is_earned)
   Game { number, strokes: job.strokes, points: score.points(), stars }

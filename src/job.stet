@@ -53,7 +53,19 @@ pub type Job {
     if (old self).is_over() { @is_over() and @marbles == old @marbles }
   }
 
+  // A stroke that's been recorded stays so. Every moment of a game therefore follows its recording,
+  // and a recording leaves nothing about that moment open.
+  claim @strokes.size == @ticks or (@strokes.size < @ticks and @carpenter.is_satisfied())
+  claim every method { (old self).follows(@strokes) }
+  claim every recording: List<Side?> {
+    if agrees_with(@strokes, recording) {
+      State { bubble: @bubble, carpenter: @carpenter, tilt: @tilt, marbles: @marbles }
+        == state_after(@plan, recording, @ticks)
+    }
+  }
+
 pub fn Job.new(take plan: Plan) -> Job {
+  claim result.ticks == 0 and result.strokes.is_empty()
   claim result.carpenter.seen.size == 0 and not result.is_fixed()
   claim result.carpenter.temper == old plan.temper and result.carpenter.caution == 0
   claim result.plan == old plan and result.marbles == old plan.marbles
@@ -121,4 +133,47 @@ pub fn Job.final_score(self) -> Score? {
 
   is_over = @is_fixed() and @marbles.all(one => one.is_still(@tilt, @plan.room))
   if is_over { score.of(@marbles, @tilt, @plan.dare) } else { none }
+}
+
+// A replay is the game that was played, tick for tick and to the same score.
+pub proof fn replay_is_the_game(played: Job, replayed: Job, recording: List<Side?>) {
+  require played.plan == replayed.plan, played.ticks == replayed.ticks
+  require played.follows(recording), replayed.follows(recording)
+
+  claim replayed.bubble == played.bubble and replayed.carpenter == played.carpenter
+  claim replayed.tilt == played.tilt and replayed.marbles == played.marbles
+  claim replayed.final_score() == played.final_score()
+}
+
+// Whether each of the job's strokes so far is the one that the recording has for that tick.
+pub spec fn Job.follows(self, recording: [Side?]) -> Bool { agrees_with(@strokes, recording) }
+
+spec fn agrees_with(strokes: [Side?], recording: [Side?]) -> Bool {
+  every at, stroke in strokes { stroke == stroke_at(recording, at) }
+}
+
+spec fn stroke_at(recording: [Side?], at: Int) -> Side? {
+  if 0 <= at < recording.size { recording[at] } else { none }
+}
+
+spec data State { bubble: Bubble, carpenter: Carpenter, tilt: Tilt, marbles: List<Marble> }
+
+// Where everything is after this many ticks of a recording.
+spec fn state_after(plan: Plan, recording: [Side?], ticks: Int) -> State {
+  if ticks <= 0 {
+    return State {
+      bubble: Bubble.new(),
+      carpenter: Carpenter.new(plan.temper),
+      tilt: 0,
+      marbles: plan.marbles,
+    }
+  }
+
+  was = state_after(plan, recording, ticks - 1)
+  is_fixed = was.carpenter.is_satisfied()
+  bubble = was.bubble.after(was.tilt, if is_fixed { none } else { stroke_at(recording, ticks - 1) })
+  carpenter = if is_fixed { was.carpenter } else { was.carpenter.after(bubble.position) }
+  adjustment = if is_fixed { 0 } else { carpenter.adjustment() }
+  tilt = (was.tilt + adjustment).clamp(-max_tilt, max_tilt)
+  State { bubble, carpenter, tilt, marbles: was.marbles.map(one => one.after(tilt, plan.room)) }
 }
