@@ -79,7 +79,6 @@ pub fn Book.add_all(edit self, later: Book) {
   claim @is_as_good_as(old self) and @is_as_good_as(later)
 
   for done, kept in later.records {
-    invariant @is_as_good_as(old self)
     invariant every number in 0..done {
       @best(number).points >= later.best(number).points
         and @best(number).stars >= later.best(number).stars
