@@ -16,8 +16,9 @@ fn score_in_both_windows() {
   second.type_text("s\r ")
   wait(500ms)
   first.type_text("\r ")
-  wait(5s)
   for window in [first, second] {
+    // A window that's held up skips beats, so there's no fixed time by which it has its score.
+    while window.exit_code() is none and not window.terminal_output().contains("Score") { wait(1s) }
     window.type_text("q")
     _ = window.wait_for_exit(10s)
   }
