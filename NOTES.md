@@ -1,14 +1,12 @@
 # Notes
 
 ## Open questions about the spec
-- May a line of the book end in CR LF, and is a line of spaces or tabs blank? For now, yes to both. Any other stray character makes a line bad.
-- What's the mark when `v` is pressed at a lesson's score? For now it's "Replay", as at any score. `r` there keeps "Lesson".
-- How long should a save wait for another window that's stuck in its own save? For now it's 5 seconds, and then it's "Not saved".
+- May `u` take a marble back out of its cup, or the screws back out of the shelf? The ticket doesn't lift rules 4 and 6, so for now it may not: `u` stops just after the tick that potted the latest marble or drove the screws. So a marble in the wrong cup can't be taken back.
 
 ## Rules that must always hold
 1. The carpenter goes only by the readings he has seen. He never peeks at the true slope or the marbles.
 2. He corrects late, and raises the end that the bubble was away from.
-3. Every surprise makes him more cautious, and nothing else does.
+3. Every surprise makes him more cautious, and nothing else does. He forgets only the ticks that I take back.
 4. The screws go in after exactly the number of centered ticks in a row that the screen shows, and then the shelf never moves again.
 5. Marbles obey the true slope, whatever the bubble says.
 6. A marble is potted once: it stays in its cup, and is scored once.
@@ -16,9 +14,10 @@
 8. No marble at rest hides another at rest, and none is drawn over a knothole, past an end of the shelf, outside the room or on a cup's name.
 9. Where a marble is drawn never changes how it rolls, where it lands or what it scores.
 10. A marble, its `▾`, the cups of its kind and its symbol in the legend have the same color, and no other kind has it.
-11. A replay is the game that was played, tick for tick and to the same score, whatever the pauses, and also after quitting and coming back.
+11. A replay is the game that was played, tick for tick and to the same score, whatever the pauses, without the ticks that I took back, and also after quitting and coming back.
 12. Only a game that I played from its first tick counts. Watching and practice never change a best or the book.
 13. Saving never lowers any job's points or stars in the book, and a save that fails or is cut short leaves the old book whole.
+14. After `u`, the job is exactly as it was at the moment that it went back to, and the same strokes from there give the same game.
 
 ## Other rules
 - The shelf starts level, and a job's clock starts at the first stroke, or at the pause key.
@@ -28,7 +27,7 @@
 - A surprise lengthens his count, but never during one, since a centered reading never surprises him.
 - A cell of the vial holds some 33 readings, so a bubble in the cell just beyond either end of `═══` may or may not surprise him.
 - His late corrections go on into the start of a count.
-- Caution never wears off during a job, and has no limit. However cautious he is, he still corrects a bubble that's off center.
+- Caution never wears off during a job, though `u` can take back a surprise, and has no limit. However cautious he is, he still corrects a bubble that's off center.
 - "Rolls past" is the slope that starts a marble. One that's doing a column a second or more rolls on over gentler slopes. A slower one stops at once, unless it's going down a slope that would start it.
 - Marbles pass one another on the shelf, and bounce off the room's walls. One that misses every cup, or stays on the shelf, scores nothing.
 - Marbles that are still rolling when the screws go in run on down the fixed shelf, and are scored once they stop.
@@ -39,12 +38,16 @@
 - All six jobs are open from the start. Each keeps its game with the most points and its game with the most stars, in the record book.
 - Every scored game of my own is followed by a save, even one that's worth 0 or beats nothing. Nothing else saves, not even quitting, and a game that's left before its score isn't kept.
 - A save writes all of my bests, so it brings back those that were deleted from the file meanwhile. One that fails takes in nothing from the file.
+- A save waits 5 seconds for another window that's stuck in its own, and then it's "Not saved".
 - The book's folder isn't made: if it's missing, the book is empty and saving fails.
 - If the disk fails just after the new book has taken the old one's place, the file is the whole new book, though the screen says "Not saved".
+- A line of the book may end in CR LF, and a line of spaces or tabs is blank. Any other stray character makes a line bad.
 - Blank lines count toward a bad line's number, and the last line needs no newline.
 - While I'm watching, each stroke has its own arrow for 8 ticks, even a stroke without breath. Practice has no arrows.
-- A pause drops a stroke whose tick hasn't come, so it isn't recorded. If that stroke took over, it's still practice.
+- A pause or `u` drops a stroke whose tick hasn't come, so it isn't recorded. If that stroke took over, it's still practice.
 - After the screws, a swimming key ends a pause in a replay or a lesson, as in play, and does nothing else.
 - `v` at a practice's score replays all of it: the strokes that I watched, and then mine.
-- A terminal that's too small pauses the job. The keys to retry, move on and leave still work.
+- `v` at a lesson's score is marked "Replay", as at any score. `r` there keeps "Lesson".
+- `u` brings back a marble that's falling or on the floor. Between the screws and the score, it takes back only ticks since the screws.
+- A terminal that's too small pauses the job. The keys to undo, retry, move on and leave still work.
 - Ctrl-Z stops the clock, and it runs again as soon as the game is back.
