@@ -98,7 +98,7 @@ fn draw_job(edit frame: Frame, current: Job, app: App) {
   }
 
   if not app.is_running {
-    centered(edit frame, 16, "Waiting for you. Tap ← or →.", bold(brass))
+    centered(edit frame, 16, pause_message(app.mode), bold(brass))
   }
 
   if current.is_fixed() {
@@ -109,6 +109,11 @@ fn draw_job(edit frame: Frame, current: Job, app: App) {
 
   keys = keys_in_job(app.mode, current.is_fixed())
   centered(edit frame, keys_row, "{keys}   m menu   q quit", ink(shadow))
+}
+
+table pause_message(mode: Mode) -> Str {
+  :own or :practice(_) => "Waiting for you. Tap ← or →."
+  :watching(_, _)      => "Paused. Press p to watch on."
 }
 
 const keys_in_menu = "↑ ↓ choose   Enter start   b best game   l lesson   q quit"

@@ -726,6 +726,20 @@ test "r starts a replay again at once, from its middle or its score" {
   expect player.screen() == fresh and player.ticks_to_screws() == 258
 }
 
+const waiting = "Waiting for you. Tap ← or →."
+const watch_on = "Paused. Press p to watch on."
+
+test "a paused replay or lesson says how to watch on, and doesn't ask for a stroke" {
+  Fs.files["book"] = file_of([first_job_408])
+  var player = Player.at_menu()
+  player.press(each("b", "l"))
+  player.wait(5)
+  player.press("p")
+  expect player.screen().contains(watch_on) and not player.screen().contains(waiting)
+  player.press("p")
+  expect not player.screen().contains(watch_on)
+}
+
 test "a small terminal pauses a replay, and m leaves it" {
   var player = Player.watching(first_job_408)
   player.wait(5)
@@ -734,7 +748,7 @@ test "a small terminal pauses a replay, and m leaves it" {
   player.wait(20)
   player.session.resize((80, 24))
   player.wait(20)
-  expect player.screen().contains("Waiting for you")
+  expect player.screen().contains(watch_on)
   player.press("p")
   expect player.ticks_to_screws() == 253
   player.press("m\r")
@@ -807,7 +821,8 @@ test "r goes back to just before I took over, and practice never counts" {
   for _ in 0..2 {
     player.press("r")
     player.wait(5)
-    expect player.picture() == watcher.picture() and is_same(player.job(), watcher.job())
+    expect player.picture() == watcher.picture().replace(watch_on, waiting)
+    expect is_same(player.job(), watcher.job())
     expect player.mark() == "Practice" and player.screen().contains("Waiting for you")
     player.tap(left, times: 3, period: 4)
   }
@@ -857,9 +872,9 @@ test "after the screws, a swimming key only ends a replay's pause" {
   player.press(down + "l")
   _ = player.ticks_to_screws()
   player.press("p")
-  expect player.screen().contains("Waiting for you")
+  expect player.screen().contains(watch_on)
   player.press(left)
-  expect player.mark().contains("Lesson") and not player.screen().contains("Waiting for you")
+  expect player.mark().contains("Lesson") and not player.screen().contains(watch_on)
 }
 
 fn Player.keys(edit self) -> Text { copy @screen().lines()[keys_row].trim() }
