@@ -58,3 +58,9 @@ test "a bubble that ignores his adjustments surprises him, and one that answers 
 
   expect ignored.caution > startled.caution and answered.caution == startled.caution
 }
+
+// For other modules' tests, which can't read all that he remembers.
+pub fn thinks_alike(one: Carpenter, other: Carpenter) -> Bool {
+  (one.temper, one.expected, one.caution, one.streak, one.alarm, one.recent)
+    == (other.temper, other.expected, other.caution, other.streak, other.alarm, other.recent)
+}

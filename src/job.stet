@@ -122,6 +122,30 @@ pub fn Job.next_stroke_in(self, recording: [Side?]) -> Side? {
   if @ticks < recording.size { recording[@ticks] } else { none }
 }
 
+// The job as it was after this many ticks. Screws hold, and a marble stays in its cup, so if either
+// has gone in since then, it's the job as it was just after the last of those.
+//
+// This plays the strokes again, since an hour of them takes only a few milliseconds.
+pub fn Job.taken_back_to(self, ticks: Size) -> Job {
+  require ticks <= @ticks
+
+  var earlier = Job.new(@plan)
+  while earlier.ticks < ticks or @has_secured_anything_since(earlier) {
+    earlier.tick(earlier.next_stroke_in(@strokes))
+  }
+
+  earlier
+}
+
+// Whether the screws have gone in, or a marble has been potted.
+fn Job.has_secured_anything_since(self, earlier: Job) -> Bool {
+  for i, one in @marbles {
+    if one.place is :potted(_, _) and earlier.marbles[i] != one { return true }
+  }
+
+  @is_fixed() and not earlier.is_fixed()
+}
+
 pub spec fn Job.is_over(self) -> Bool {
   @is_fixed() and every one in @marbles { has_stopped(one, @tilt, @plan.room) }
 }

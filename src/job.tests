@@ -1,6 +1,8 @@
-import ./carpenter { Temper }
+import ./carpenter { Temper, thinks_alike }
+import ./lessons
 import ./marble { Cup, Room, resting }
-import ./plans
+import ./plans { JobNumber }
+import ./playing { Bursts, wild_game }
 
 const trusting = Plan {
   title: "",
@@ -20,6 +22,12 @@ fn Job.hold(edit self, place: Int, ticks: Int) {
 
 // For other modules' tests, which can't set a job's slope themselves.
 pub fn tilted(job: Job, tilt: Tilt) -> Job { Job { ..job, tilt } }
+
+pub fn is_same(one: Job, other: Job) -> Bool {
+  (one.strokes, one.ticks, one.bubble, one.tilt, one.marbles)
+      == (other.strokes, other.ticks, other.bubble, other.tilt, other.marbles)
+    and thinks_alike(one.carpenter, other.carpenter)
+}
 
 test "an honest bubble gets a level shelf, after exactly the ticks he asked for" {
   var job = Job.new(trusting)
@@ -140,4 +148,51 @@ test "his late corrections go on into the start of a count" {
   tilt = job.tilt
   job.tick(none)
   expect job.carpenter.streak == 2 and job.tilt > tilt
+}
+
+// Every moment of a game that has these strokes, and is then left alone until its score.
+fn moments_of(plan: Plan, strokes: [Side?]) -> List<Job> {
+  var job = Job.new(plan), moments: List<Job> = [job]
+  while job.final_score() is none {
+    job.tick(job.next_stroke_in(strokes))
+    moments.push(job)
+  }
+
+  moments
+}
+
+pub fn potted_in(job: Job) -> Int { job.marbles.count(one => one.place is :potted(_, _)) }
+
+// A slow model of taking ticks back. It has every moment so far, and steps back through them.
+pub fn stepped_back(moments: [Job], to: Int) -> Job {
+  var at = moments.size - 1
+  while at > to
+      and moments[at - 1].is_fixed() == moments[at].is_fixed()
+      and potted_in(moments[at - 1]) == potted_in(moments[at]) {
+    at -= 1
+  }
+
+  moments[at]
+}
+
+fn check_taking_back(moments: [Job], ticks: Int) {
+  for now, job in moments {
+    to = max(now - ticks, 0)
+    expect is_same(job.taken_back_to(to), stepped_back(moments[..=now], to))
+  }
+}
+
+test "ticks are taken back as the model has it, at every moment of the lessons and wild games" {
+  number = each(0..plans.job_count)
+  check_taking_back(moments_of(plans.all[number], lessons.of(number).strokes), 40)
+  check_taking_back(wild_game(plans.all[number]), 40)
+}
+
+test "any number of ticks is taken back as the model has it" (
+  number: JobNumber,
+  bursts: Bursts,
+  ticks: u8,
+) {
+  strokes = bursts.flat_map(((stroke, count)) => List.filled(count, stroke))
+  check_taking_back(moments_of(plans.all[number], strokes), ticks)
 }

@@ -3,7 +3,7 @@ import system { FakeDisk, FakeLog }
 import ./book { file_of }
 import ./book_file
 import ./bubble { Tilt }
-import ./job { tilted }
+import ./job { is_same, tilted }
 import ./marble { room_reach }
 import ./plans { JobNumber, Plan }
 import ./playing { Bursts, Pile, bubble_column, colors_of, columns_with, line_of, pile_at }
@@ -795,11 +795,6 @@ test "at a lesson's score, r shows the lesson again and v shows it as a replay" 
   _ = player.wait_for_score()
   player.press(key)
   expect player.mark() == expected and player.ticks_to_screws() == ticks
-}
-
-fn is_same(one: Job, other: Job) -> Bool {
-  (one.strokes, one.ticks, one.bubble, one.tilt, one.marbles)
-    == (other.strokes, other.ticks, other.bubble, other.tilt, other.marbles)
 }
 
 // Takes over the 408 game after its tenth tick, and holds → down until the score.
