@@ -7,6 +7,8 @@ import ./job { Job }
 import ./lessons
 import ./plans { JobNumber, job_count }
 
+const undo_ticks = 40
+
 // Where a job's strokes come from. Only my own games count.
 pub type Mode =
   | own
@@ -121,6 +123,20 @@ pub fn App.retry(edit self) {
       @pause()
     }
   }
+}
+
+// Takes back my last ticks, and waits. While I'm watching, or at a score, this does nothing.
+pub fn App.undo(edit self) {
+  current = @job else return
+  if current.final_score() is not none { return }
+  earliest = match @mode {
+    :own => 0
+    :watching(_, _) => return
+    :practice(from) => from.ticks
+  }
+
+  @job = current.taken_back_to(max(current.ticks - undo_ticks, earliest))
+  @pause()
 }
 
 pub fn App.leave_job(edit self) {

@@ -1,5 +1,6 @@
 import ./book { Best }
 import ./game { made_up }
+import ./job { is_same, stepped_back }
 
 // Plays the selected job by hovering at `place` for a while, and then at the center.
 fn App.play(edit self, place: Int, ticks: Int) -> Best {
@@ -59,4 +60,44 @@ test "a stroke isn't carried over a pause, or into the next try" {
   app.toggle_pause()
   app.tick()
   expect app.is_running and app.job?.bubble.position == 0
+}
+
+// Each is a key, or none, that's held for some ticks, and then how many times u is pressed.
+type Slips = List<(Side?, HeldTicks, Presses)> where it.size <= 20
+type HeldTicks = Int where 0 <= it <= 100
+type Presses = Int where 0 <= it <= 2
+
+test "undoing matches a model that keeps every moment, in my own game and in practice" (
+  number: JobNumber,
+  watched: HeldTicks?,
+  slips: Slips,
+) {
+  var app = App.new()
+  app.move_selection(number)
+  app.start()
+  if watched is some(ticks) {
+    app.watch_lesson()
+    for _ in 0..ticks { app.tick() }
+    app.swim(:left)
+    app.pause()
+  }
+
+  var moments: List<Job> = [app.job else panic("the menu is showing")]
+  for (key, ticks, presses) in slips {
+    for _ in 0..ticks {
+      if key is some(side) { app.swim(side) }
+      app.tick()
+      moments.push(moments[moments.size - 1])
+      moments[moments.size - 1].tick(key)
+    }
+
+    for _ in 0..presses {
+      app.undo()
+      if moments[moments.size - 1].final_score() is not none { continue }
+      then = stepped_back(moments, max(moments.size - 41, 0))
+      moments.retain(moment => moment.ticks <= then.ticks)
+    }
+
+    expect app.job is some(current) and is_same(current, moments[moments.size - 1])
+  }
 }

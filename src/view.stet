@@ -52,6 +52,7 @@ fn job_keys(edit app: App) {
   if ui.is_pressed(:right) or is_typed('d') { app.swim(:right) }
   if is_typed('p') or ui.is_pressed(:char(' ')) { app.toggle_pause() }
   if ui.is_pressed(:enter) { app.move_on() }
+  if is_typed('u') { app.undo() }
   if is_typed('r') { app.retry() }
   if is_typed('v') { app.replay_last() }
   if is_typed('m') or ui.is_pressed(:escape) { app.leave_job() }
@@ -119,10 +120,10 @@ table pause_message(mode: Mode) -> Str {
 const keys_in_menu = "↑ ↓ choose   Enter start   b best game   l lesson   q quit"
 
 table keys_in_job(mode: Mode, is_fixed: Bool) -> Str {
-  :own            | _     => "← → swim   p pause   r retry"
+  :own            | _     => "← → swim   p pause   u undo   r retry"
   :watching(_, _) | false => "← → take over   p pause   r restart"
   :watching(_, _) | true  => "p pause   r restart"
-  :practice(_)    | _     => "← → swim   p pause   r rewind"
+  :practice(_)    | _     => "← → swim   p pause   u undo   r rewind"
 }
 
 table keys_at_score(mode: Mode) -> Str {

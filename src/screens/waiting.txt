@@ -21,4 +21,4 @@
                                                  glass               steel
 ▀▀▀▀▀▀▀▀▀▀▀▀▀▀▀▀▀▀▀▀▀▀▀▀▀▀▀▀▀▀▀▀▀▀▀▀▀▀▀▀▀▀▀▀▀▀▀▀▀▀▀▀▀▀▀▀▀▀▀▀▀▀▀▀▀▀▀▀▀▀▀▀▀▀▀▀▀▀▀▀
         A slow marble drops through a knothole, and a fast one jumps it.
-                 ← → swim   p pause   r retry   m menu   q quit
+            ← → swim   p pause   u undo   r retry   m menu   q quit
