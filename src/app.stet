@@ -31,7 +31,7 @@ pub type App {
 }
   // The job that's being played is the selected one, so its score is kept under its own number.
   claim if @job is some(current) { current.plan == plans.all[@selected] }
-  claim if @mode is :practice(from) { @job is not none and from.plan == plans.all[@selected] }
+  claim if @mode is :practice(from) { @job is some(current) and from.is_moment_of(current) }
 
   // What I'm watching has had its recording's strokes and no others, whatever keys I've pressed.
   claim if @mode is :watching(_, recording) { @job is some(current) and current.follows(recording) }
@@ -57,7 +57,8 @@ pub type App {
   }
 
   // A game that's under way is my own only if it was already, so it has been since its first tick.
-  claim every method {
+  // Only undo takes it back, and that leaves the mode alone.
+  claim every method except [undo] {
     if @mode is :own and @job is some(current) and current.ticks > 0 {
       (old @mode) is :own and (old @job) is some(earlier) and earlier.ticks <= current.ticks
     }
@@ -127,6 +128,30 @@ pub fn App.retry(edit self) {
 
 // Takes back my last ticks, and waits. While I'm watching, or at a score, this does nothing.
 pub fn App.undo(edit self) {
+  claim @mode == old @mode and @selected == old @selected
+  claim @book == old @book and @saving == old @saving
+
+  // It goes back as far as it can, within 40 ticks and not past the start of a practice.
+  claim if (old @job) is some(was) and not was.is_over() and @mode is not :watching(_, _) {
+    limit = max(was.ticks - 40, if @mode is :practice(from) { from.ticks } else { 0 })
+    not @is_running
+      and @stroke is none
+      and @job is some(now)
+      and now.is_moment_of(was)
+      and now.ticks >= limit
+      and every further in limit..now.ticks { not was.can_go_back_to(further) }
+  } else {
+    @job == old @job and @is_running == old @is_running and @stroke == old @stroke
+  }
+
+  // It never moves a shelf that's screwed down, or takes a marble out of its cup.
+  claim if (old @job) is some(was) and @job is some(now) {
+    (not was.is_fixed() or (now.is_fixed() and now.tilt == was.tilt))
+      and every i, one in was.marbles {
+        if one.place is :potted(_, _) { now.marbles[i] == one }
+      }
+  }
+
   current = @job else return
   if current.final_score() is not none { return }
   earliest = match @mode {

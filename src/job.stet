@@ -56,11 +56,23 @@ pub type Job {
   // A stroke that's been recorded stays so. Every moment of a game therefore follows its recording,
   // and a recording leaves nothing about that moment open.
   claim @strokes.size == @ticks or (@strokes.size < @ticks and @carpenter.is_satisfied())
-  claim every method { (old self).follows(@strokes) }
+  claim every method { (old self).is_moment_of(self) }
   claim every recording: List<Side?> {
     if agrees_with(@strokes, recording) {
       State { bubble: @bubble, carpenter: @carpenter, tilt: @tilt, marbles: @marbles }
         == state_after(@plan, recording, @ticks)
+    }
+  }
+
+  // The screws weren't in before the last stroke, and the shelf hasn't moved since it.
+  claim every recording: List<Side?>, ticks: Int {
+    if agrees_with(@strokes, recording) and 0 <= ticks <= @ticks {
+      then = state_after(@plan, recording, ticks)
+      if ticks < @strokes.size {
+        not then.carpenter.is_satisfied()
+      } else {
+        then.carpenter == @carpenter and then.tilt == @tilt
+      }
     }
   }
 
@@ -129,8 +141,19 @@ pub fn Job.next_stroke_in(self, recording: [Side?]) -> Side? {
 pub fn Job.taken_back_to(self, ticks: Size) -> Job {
   require ticks <= @ticks
 
+  claim result.is_moment_of(self) and result.ticks >= ticks and @can_go_back_to(result.ticks)
+  claim if @is_fixed() { result.is_fixed() and result.tilt == @tilt }
+
+  // It stops short only where it has to.
+  claim every further in ticks..result.ticks { not @can_go_back_to(further) }
+
   var earlier = Job.new(@plan)
   while earlier.ticks < ticks or @has_secured_anything_since(earlier) {
+    invariant earlier.is_moment_of(self)
+    invariant every further in ticks..earlier.ticks { not @can_go_back_to(further) }
+
+    prove earlier.ticks < @ticks
+    prove earlier.is_fixed() == (earlier.ticks >= @strokes.size)
     earlier.tick(earlier.next_stroke_in(@strokes))
   }
 
@@ -139,6 +162,10 @@ pub fn Job.taken_back_to(self, ticks: Size) -> Job {
 
 // Whether the screws have gone in, or a marble has been potted.
 fn Job.has_secured_anything_since(self, earlier: Job) -> Bool {
+  proved require earlier.is_moment_of(self)
+
+  claim result == not @can_go_back_to(earlier.ticks)
+
   for i, one in @marbles {
     if one.place is :potted(_, _) and earlier.marbles[i] != one { return true }
   }
@@ -169,8 +196,38 @@ pub proof fn replay_is_the_game(played: Job, replayed: Job, recording: List<Side
   claim replayed.final_score() == played.final_score()
 }
 
+// A moment stays one of the game's, however many ticks follow it.
+pub proof fn moments_last(first: Job, second: Job, third: Job) {
+  require first.is_moment_of(second), second.is_moment_of(third)
+
+  claim first.is_moment_of(third)
+}
+
+// A job that's been taken back is exactly as it was at that tick the first time.
+pub proof fn taken_back_is_as_it_was(then: Job, latest: Job, back: Job) {
+  require then.is_moment_of(latest), back.is_moment_of(latest), back.ticks == then.ticks
+
+  claim back == then
+}
+
 // Whether each of the job's strokes so far is the one that the recording has for that tick.
 pub spec fn Job.follows(self, recording: [Side?]) -> Bool { agrees_with(@strokes, recording) }
+
+// Whether the later job's game went through this moment.
+pub spec fn Job.is_moment_of(self, later: Job) -> Bool {
+  @plan == later.plan
+    and @ticks <= later.ticks
+    and @strokes.size == min(@ticks, later.strokes.size)
+    and @follows(later.strokes)
+}
+
+// Whether going back would leave the screws in, and every potted marble in its cup.
+pub spec fn Job.can_go_back_to(self, ticks: Int) -> Bool {
+  then = state_after(@plan, @strokes, ticks)
+  (then.carpenter.is_satisfied() or not @is_fixed()) and every i, one in @marbles {
+    if one.place is :potted(_, _) { then.marbles.get(i) == one }
+  }
+}
 
 spec fn agrees_with(strokes: [Side?], recording: [Side?]) -> Bool {
   every at, stroke in strokes { stroke == stroke_at(recording, at) }
