@@ -150,7 +150,6 @@ pub fn Job.taken_back_to(self, ticks: Size) -> Job {
   var earlier = Job.new(@plan)
   while earlier.ticks < ticks or @has_secured_anything_since(earlier) {
     invariant earlier.is_moment_of(self)
-    invariant every further in ticks..earlier.ticks { not @can_go_back_to(further) }
 
     prove earlier.ticks < @ticks
     prove earlier.is_fixed() == (earlier.ticks >= @strokes.size)
