@@ -14,6 +14,7 @@ const instructions: List<Text> = [
   "He acts late, on the reading at ▼. Dart off the ═══ and he grows wary.",
   "Stay between the marks for his whole count, and he drives the screws.",
   "Pot each marble in its own cup, and leave the shelf good and crooked.",
+  "Slipped? Press u to take back up to two seconds.",
 ]
 
 pub fn draw(edit frame: Frame, app: App) {

@@ -10,7 +10,7 @@
      He acts late, on the reading at ▼. Dart off the ═══ and he grows wary.
      Stay between the marks for his whole count, and he drives the screws.
      Pot each marble in its own cup, and leave the shelf good and crooked.
-
+     Slipped? Press u to take back up to two seconds.
                                                           Best
                 ▸ 1. The spice shelf             ☆ ☆ ☆       0
                   2. The bathroom ledge          ☆ ☆ ☆       0
