@@ -1,7 +1,7 @@
 # Notes
 
 ## Open questions about the spec
-- May `u` take a marble back out of its cup, or the screws back out of the shelf? The ticket doesn't lift rules 4 and 6, so for now it may not: `u` stops just after the tick that potted the latest marble or drove the screws. So a marble in the wrong cup can't be taken back.
+None.
 
 ## Rules that must always hold
 1. The carpenter goes only by the readings he has seen. He never peeks at the true slope or the marbles.
@@ -48,6 +48,7 @@
 - After the screws, a swimming key ends a pause in a replay or a lesson, as in play, and does nothing else.
 - `v` at a practice's score replays all of it: the strokes that I watched, and then mine.
 - `v` at a lesson's score is marked "Replay", as at any score. `r` there keeps "Lesson".
-- `u` brings back a marble that's falling or on the floor. Between the screws and the score, it takes back only ticks since the screws.
+- `u` takes no marble out of its cup, even the wrong cup, and no screws out of the shelf. It brings back a marble that's falling or on the floor. Between the screws and the score, it takes back only ticks since the screws.
+- Esc with another key within 50 ms is Alt and that key, and does nothing.
 - A terminal that's too small pauses the job. The keys to undo, retry, move on and leave still work.
 - Ctrl-Z stops the clock, and it runs again as soon as the game is back.

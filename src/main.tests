@@ -47,6 +47,15 @@ test "Esc by itself goes back to the menu" {
   expect main() == 0 and Stdout.out.contains("Job 2 of 6")
 }
 
+test "Esc with another key within 50 ms does nothing" {
+  run_as_written()
+  Stdin.after(1s, "\r")
+  Stdin.after(2s, "\x1b")
+  Stdin.after(2040ms, "q")
+  for second, keys in ["s", "\r", "\x03"] { Stdin.after(1s * (second + 3), keys) }
+  expect main() == 130 and not Stdout.out.contains("Job 2 of 6")
+}
+
 const honest_game = line_of(1, ">", 0, 60)
 
 fn play_honest_game() {
