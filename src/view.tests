@@ -1046,3 +1046,62 @@ test "while marbles roll on after the screws, u goes back only to the tick that 
   player.press("\r")
   expect book_file.load("book").best(0).points == player.job().final_score()?.points()
 }
+
+const fifth_job_222 = line_of(5, "<", 2, 87)
+
+// A player who is this far into a game whose screws go in on tick 89, and whose marbles stop
+// on 289.
+fn Player.in_fifth_job(ticks: Int) -> Player {
+  var player = Player.at_job(5)
+  player.tap(left, times: 2, period: 1)
+  player.wait(ticks - 2)
+  player
+}
+
+test "m, Esc and r after the screws, paused or not, save the game and show no score" {
+  key = each("m", escape, "r")
+  var player = Player.in_fifth_job(ticks: 100)
+  player.press(each("", "p"))
+  player.press(key)
+  expect Fs.files.get("book") == file_of([fifth_job_222])
+  if key == "r" {
+    expect player.screen() == Player.at_job(5).screen()
+    player.press("m")
+  }
+
+  expect player.best(5) == "☆ ☆ ☆ 222" and not player.screen().contains("Not saved")
+}
+
+test "a game that's left before its screws isn't kept" {
+  var player = Player.in_fifth_job(ticks: 88)
+  player.press(each("m", "rm"))
+  expect player.best(5) == "☆ ☆ ☆ 0" and Fs.files.is_empty()
+}
+
+test "a game that's left after its screws says so if it isn't saved" {
+  var player = Player.in_fifth_job(ticks: 100)
+  Fs.files["book"] = file_of(["oops"])
+  if each(true, false) {
+    player.press("r")
+    expect player.screen().contains("Not saved") and player.job().ticks == 0
+  }
+
+  player.press("m")
+  expect player.best(5) == "☆ ☆ ☆ 222" and player.screen().contains("Not saved")
+}
+
+test "a practice that's left after its screws still doesn't count" {
+  honest = file_of([line_of(5, "<", 0, 70)])
+  Fs.files["book"] = honest
+  var player = Player.at_menu()
+  player.tap(down.repeat(4) + "b", times: 1, period: 10)
+  player.press("p")
+  player.tap(right, times: 2, period: 1)
+  expect player.ticks_to_screws() == 87
+  player.wait(11)
+  key = each("m", "rm", "\r")
+  player.press(key)
+  if key == "\r" { expect player.wait_for_score() == 422 }
+  player.press("m")
+  expect player.best(5) == "☆ ☆ ☆ 0" and Fs.files["book"] == honest
+}
