@@ -51,6 +51,15 @@ pub type App {
     @book == old @book or (@job is some(current) and current.is_over())
   }
 
+  // Once its screws are in, my game is never dropped. It's still here, or the book has counted it.
+  // Undo has its own claim, that the game stays mine and the screws stay in.
+  claim every method except [undo] {
+    if (old self).awaits_score() and (old @job) is some(was) {
+      (@awaits_score() and @job is some(current) and current.strokes == was.strokes)
+        or (@saving is :due and counts(@book, old @selected, was))
+    }
+  }
+
   // Watching and practice never change the book, or call for a save.
   claim every method except [save_if_due] {
     (old @mode) is :own or (@book == old @book and @saving == old @saving)
@@ -63,6 +72,21 @@ pub type App {
       (old @mode) is :own and (old @job) is some(earlier) and earlier.ticks <= current.ticks
     }
   }
+
+// Whether the screws are in on my own game, and its marbles have yet to stop.
+fn App.awaits_score(self) -> Bool {
+  @mode is :own and @job is some(current) and current.is_fixed() and current.final_score() is none
+}
+
+// Whether the book has at least the points and the stars that this job's game ends with.
+spec fn counts(records: Book, number: JobNumber, fixed: Job) -> Bool {
+  any ended: Job {
+    fixed.is_moment_of(ended)
+      and ended.final_score() is some(score)
+      and records.best(number).points >= score.points()
+      and records.best(number).stars >= score.stars().count(is_earned => is_earned)
+  }
+}
 
 pub fn App.new(take records: Book = Book.new()) -> App {
   claim result.book == old records

@@ -1,8 +1,10 @@
 // These tests end the real main in each way that a player can, on a simulated machine.
 import server/scenarios { HostProcess, read_file_bytes, start_command, wait }
 import ./book { file_of }
+import ./game
 import ./main as program
-import ./playing { line_of }
+import ./plans { JobNumber }
+import ./playing { line_of, played_out }
 import ./view { tick }
 
 // A terminal that's closed sends SIGHUP, and its input ends. Either may be noticed first.
@@ -56,5 +58,40 @@ test "quitting after the screws, paused or not, saves the game and shows no scor
     wait(1ms)
     expect end(window, way) == way.exit_code and not window.terminal_output().contains("Score")
     expect read_file_bytes("book") == if ticks == 88 { none } else { file_of([fifth_job_222]) }
+  })
+}
+
+type Strokes = Int where 1 <= it <= 6
+type LaterTicks = Int where 0 <= it <= 40
+
+// The keys that leave a job are followed by a kill, so they can't rely on a save at the end.
+type Leaving = m | escape | r | ending(WayOut)
+
+test "whatever the game, and however it's left after its screws, it's in the book" (
+  number: JobNumber,
+  is_left: Bool,
+  strokes: Strokes,
+  later: LaterTicks,
+  is_paused: Bool,
+  leaving: Leaving,
+) with scenarios {
+  set_time_limit(120s)
+  ended = played_out(plans.all[number], [(if is_left { :left } else { :right }, strokes)])
+  line = game.of(number, ended)?.line() else panic("it has no score")
+  scenarios.run(program.main, autostart: false, () => {
+    window = open_window("--book book")
+    window.type_text("s".repeat(number))
+    play(window, if is_left { "a" } else { "d" }, strokes, until_tick: ended.strokes.size + later)
+    if is_paused { window.type_text("p") }
+    match leaving {
+      :m => window.type_text("m")
+      :escape => window.type_text("\x1b")
+      :r => window.type_text("r")
+      :ending(way) => expect end(window, way) == way.exit_code
+    }
+
+    wait(1s)
+    if window.exit_code() is none { window.signal(:kill) }
+    expect read_file_bytes("book") == line + ['\n']
   })
 }
