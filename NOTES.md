@@ -18,6 +18,7 @@ None.
 12. Only a game that I played from its first tick counts. Watching and practice never change a best or the book.
 13. Saving never lowers any job's points or stars in the book, and a save that fails or is cut short leaves the old book whole.
 14. After `u`, the job is exactly as it was at the moment that it went back to, and the same strokes from there give the same game.
+15. However I leave or quit, a game of my own whose screws are in counts in the book, or I'm told "Not saved".
 
 ## Other rules
 - The shelf starts level, and a job's clock starts at the first stroke, or at the pause key.
@@ -36,7 +37,9 @@ None.
 - A moving marble is drawn in its true column. While it shares a cell with another, the one that started further right is seen.
 - Holding → may win the first job, which is there to teach the game.
 - All six jobs are open from the start. Each keeps its game with the most points and its game with the most stars, in the record book.
-- Every scored game of my own is followed by a save, even one that's worth 0 or beats nothing. Nothing else saves, not even quitting, and a game that's left before its score isn't kept.
+- Every scored game of my own is followed by a save, even one that's worth 0 or beats nothing. Nothing else saves.
+- Once the screws are in on my own game, paused or not, `m`, Esc, `r`, `q`, Ctrl-C, closing the window and a signal such as SIGTERM first score and save it, without showing the score. A game that's left before its screws isn't kept.
+- If that save fails after `r`, the new try says "Not saved" on the floor, since there was no score to say it.
 - A save writes all of my bests, so it brings back those that were deleted from the file meanwhile. One that fails takes in nothing from the file.
 - A save waits 5 seconds for another window that's stuck in its own, and then it's "Not saved".
 - The book's folder isn't made: if it's missing, the book is empty and saving fails.

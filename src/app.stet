@@ -27,7 +27,8 @@ pub type App {
   pub readonly mode: Mode = :own,
   pub readonly book: Book,
   pub readonly saving: Saving = :done,
-  stroke: Side? = none,  // the latest key since the last tick
+  pub readonly follows_unseen_score: Bool = false,  // Starting this job scored the game before it.
+  stroke: Side? = none,                             // the latest key since the last tick
 }
   // The job that's being played is the selected one, so its score is kept under its own number.
   claim if @job is some(current) { current.plan == plans.all[@selected] }
@@ -40,7 +41,7 @@ pub type App {
   claim every method { @book.is_as_good_as(old @book) }
 
   // A save takes in other windows' games. Apart from that, no job's best is changed by playing
-  // another, and only a finished job changes the book.
+  // another, and only a job whose screws are in changes the book, as it's scored.
   claim every method except [save_if_due] {
     every number in 0..job_count {
       number == old @selected or @book.best(number) == (old @book).best(number)
@@ -48,7 +49,7 @@ pub type App {
   }
 
   claim every method except [save_if_due] {
-    @book == old @book or (@job is some(current) and current.is_over())
+    @book == old @book or (old self).awaits_score() or (@job is some(current) and current.is_over())
   }
 
   // Once its screws are in, my game is never dropped. It's still here, or the book has counted it.
@@ -102,6 +103,9 @@ pub fn App.move_selection(edit self, by: Int) {
 
 // Starts the selected job afresh, as my own game.
 pub fn App.start(edit self) {
+  is_unseen = @awaits_score()
+  @skip_to_score()
+  @follows_unseen_score = is_unseen
   @job = Job.new(plans.all[@selected])
   @mode = :own
   @pause()
@@ -117,7 +121,7 @@ pub fn App.watch_lesson(edit self) { @watch(:lesson, lessons.of(@selected).strok
 
 pub fn App.replay_best(edit self) {
   claim @selected == old @selected
-  claim if @book.points_game(@selected) is some(best) {
+  claim if (old @book).points_game(@selected) is some(best) {
     @mode is :watching(:replay, recording) and recording == best.strokes and @job?.ticks == 0
   }
 
@@ -189,6 +193,7 @@ pub fn App.undo(edit self) {
 }
 
 pub fn App.leave_job(edit self) {
+  @skip_to_score()
   @job = none
   @mode = :own
   @pause()
@@ -265,11 +270,44 @@ pub fn App.tick(edit self) {
   }
 }
 
+// Whether my game has gone on from there, and has earned exactly its score if it has one by now.
+// If there was no such game, the book is as it was.
+spec fn App.has_kept_score_since(self, earlier: App) -> Bool {
+  is_unchanged = @book == earlier.book and @saving == earlier.saving
+  if not earlier.awaits_score() { return is_unchanged and not @awaits_score() }
+  was = earlier.book.best(@selected)
+  earlier.job is some(fixed)
+    and @job is some(current)
+    and fixed.is_moment_of(current)
+    and current.is_fixed()
+    and if current.final_score() is some(score) {
+      @book.best(@selected).points == max(was.points, score.points())
+        and @book.best(@selected).stars
+          == max(was.stars, score.stars().count(is_earned => is_earned))
+        and @saving is :due
+    } else {
+      is_unchanged
+    }
+}
+
+// Before the screws, this does nothing.
+fn App.skip_to_score(edit self) {
+  claim @selected == old @selected and @mode == old @mode
+  claim @has_kept_score_since(old self) and not @awaits_score()
+
+  while @job is some(current) and current.is_fixed() and current.final_score() is none {
+    invariant @selected == old @selected and @mode == old @mode
+    invariant @has_kept_score_since(old self)
+
+    @tick()
+  }
+}
+
 // Once the screws are in, this skips to the score. From my own score it goes to the next job, or to
 // the menu after the last. From one that doesn't count, it lets me play that job.
 pub fn App.move_on(edit self) {
   if @job?.final_score() is none {
-    while @job is some(current) and current.is_fixed() and current.final_score() is none { @tick() }
+    @skip_to_score()
   } else if @mode is not :own {
     @start()
   } else {

@@ -5,6 +5,7 @@ import cli
 import io
 import screen_io { ScreenIo }
 import settings
+import tasks
 import terminal
 import extra/term_ui as ui
 import ./app { App }
@@ -25,13 +26,18 @@ const time_to_stop = 5s
 // Takes over the terminal, runs the view until it ends, and then puts the terminal back.
 fn run_on_screen(edit app: App, book_path: Path?) -> ui.Ending {
   (ending, received) = terminal.full_screen(time_to_stop, screen => with ScreenIo = screen.io() {
-    ui.run(
+    ended = ui.run(
       edit app,
       ui.Options { uses_mouse: false },
       (edit draft, edit provider) => with ui.View = edit provider {
         view.show(edit draft, book_path)
       },
     )
+
+    // A signal cancels this task, and the save has to work even then.
+    app.leave_job()
+    tasks.uncanceled(time_to_stop, () => app.save_if_due(book_path))
+    ended
   })
 
   // If a signal stopped the program, it exits by that signal once main has returned.

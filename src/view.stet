@@ -15,6 +15,7 @@ import ./scene
 
 pub const tick = 50ms
 
+const floor_row = stage_rows - 3
 const hint_row = stage_rows - 2
 const keys_row = stage_rows - 1
 
@@ -30,7 +31,7 @@ pub fn show(edit app: App, book_path: Path?) {
       if fits { app.tick() } else { app.pause() }
     }
 
-    app.save_if_due(book_path)  // A tick or Enter may just have brought the score.
+    app.save_if_due(book_path)  // A tick or a key may just have brought the score.
     if fits {
       ui.canvas((edit frame) => draw(edit frame, app))
     } else {
@@ -70,7 +71,7 @@ fn draw(edit frame: Frame, app: App) {
     draw_job(edit stage, current, app)
   } else {
     menu.draw(edit stage, app)
-    draw_save_warning(edit stage, app)
+    draw_save_warning(edit stage, hint_row, app)
     centered(edit stage, keys_row, keys_in_menu, ink(shadow))
   }
 
@@ -89,7 +90,7 @@ fn draw_job(edit frame: Frame, current: Job, app: App) {
 
   if current.final_score() is some(score) {
     invoice.draw(edit frame, current, score)
-    draw_save_warning(edit frame, app)
+    draw_save_warning(edit frame, hint_row, app)
     if app.mode is not :own {
       centered(edit frame, hint_row, "Doesn't count", bold(paint.spirit))
     }
@@ -98,6 +99,7 @@ fn draw_job(edit frame: Frame, current: Job, app: App) {
     return
   }
 
+  if app.follows_unseen_score { draw_save_warning(edit frame, floor_row, app) }
   if not app.is_running {
     centered(edit frame, 16, pause_message(app.mode), bold(brass))
   }
@@ -132,6 +134,6 @@ table keys_at_score(mode: Mode) -> Str {
   :practice(_)    => "Enter play it   v replay   r rewind"
 }
 
-fn draw_save_warning(edit frame: Frame, app: App) {
-  if app.saving is :failed { frame.put(1, hint_row, "Not saved", bold(danger)) }
+fn draw_save_warning(edit frame: Frame, row: Int, app: App) {
+  if app.saving is :failed { frame.put(0, row, " Not saved ", bold(danger)) }
 }
