@@ -1,5 +1,5 @@
 // These tests end the real main in each way that a player can, on a simulated machine.
-import server/scenarios { HostProcess, read_file_bytes, start_command, wait }
+import server/scenarios { HostProcess, main_host, read_file_bytes, start_command, wait }
 import ./book { file_of }
 import ./game
 import ./main as program
@@ -93,5 +93,57 @@ test "whatever the game, and however it's left after its screws, it's in the boo
     wait(1s)
     if window.exit_code() is none { window.signal(:kill) }
     expect read_file_bytes("book") == line + ['\n']
+  })
+}
+
+const first_job_408 = line_of(1, ">", 10, 248)
+
+fn set_folder(exists: Bool) {
+  main_host().edit_disk(disk => {
+    if exists { disk.folders["later"] = true } else { _ = disk.folders.swap_remove("later") }
+  })
+}
+
+// What the program has left on the terminal, since it put the screen back.
+fn last_words(window: HostProcess) -> Text {
+  output = window.terminal_output()
+  pieces = output.split_text("\x1b[?1049l").list()
+  expect pieces.size == 2
+  copy pieces[1].trim()
+}
+
+test "quitting tries a failed save again" with scenarios {
+  way = each(WayOut.all)
+  scenarios.run(program.main, autostart: false, () => {
+    window = open_window("--book later/b")
+    play(window, "d", strokes: 10, until_tick: 300)
+    expect window.terminal_output().contains("Not saved")
+    set_folder(exists: true)
+    expect end(window, way) == way.exit_code and last_words(window) == ""
+    expect read_file_bytes("later/b") == file_of([first_job_408])
+  })
+}
+
+test "with nothing unsaved, quitting leaves the file alone and says nothing" with scenarios {
+  way = each(WayOut.all)
+  scenarios.run(program.main, autostart: false, () => {
+    set_folder(exists: true)
+    window = open_window("--book later/b")
+    play(window, "d", strokes: 10, until_tick: 300)
+    expect main_host().edit_disk(disk => disk.files.swap_remove("later/b")) is not none
+    expect end(window, way) == way.exit_code and last_words(window) == ""
+    expect read_file_bytes("later/b") is none
+  })
+}
+
+test "quitting says so if my games are still unsaved, and q then exits with 1" with scenarios {
+  way = each(WayOut.all)
+  (menu_keys, key, strokes, ticks) = each(("", "d", 10, 300), ("ssss", "a", 2, 100))
+  scenarios.run(program.main, autostart: false, () => {
+    window = open_window("--book later/b")
+    window.type_text(menu_keys)
+    play(window, key, strokes, until_tick: ticks)
+    expect end(window, way) == if way == :q { 1 } else { way.exit_code }
+    expect last_words(window) == "lying-bubble: Not saved: later/b: no such file or folder"
   })
 }
