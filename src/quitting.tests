@@ -147,3 +147,57 @@ test "quitting says so if my games are still unsaved, and q then exits with 1" w
     expect last_words(window) == "lying-bubble: Not saved: later/b: no such file or folder"
   })
 }
+
+table Trouble | why: Str {
+  denied      | "access is denied"
+  full        | "the disk is full"
+  bad_line    | "line 1 isn't a game"
+}
+
+// Gives the book these contents, along with whatever is going to make the next save fail.
+fn set_disk(contents: [u8], trouble: Trouble?) {
+  main_host().edit_disk(disk => {
+    disk.files["book"] = concat([if trouble == :bad_line { "oops\n" } else { "" }, contents])
+    disk.denied = if trouble == :denied { ["book"] } else { [] }
+    disk.free_bytes = if trouble == :full { 0 } else { 1_000_000 }
+  })
+}
+
+fn book_contents() -> List<u8> {
+  contents = main_host().edit_disk(disk => copy disk.files["book"])
+  copy contents.strip_prefix("oops\n") else contents
+}
+
+// For each job in turn, what's wrong with the disk while I play it.
+type Sitting = List<Trouble?> where it.size <= 3
+
+test "whichever saves fail, and however I quit, my games are in the book or I'm told why not" (
+  sitting: Sitting,
+  trouble_at_end: Trouble?,
+  way: WayOut,
+) with scenarios {
+  set_time_limit(120s)
+  scenarios.run(program.main, autostart: false, files: [("book", "")], () => {
+    window = open_window("--book book")
+    var played = List<Text>(), saved = List<Text>()
+    for number, trouble in sitting {
+      set_disk(book_contents(), trouble)
+      count = plans.all[number].temper.patience
+      play(window, "p", strokes: 1, until_tick: count)
+      window.type_text("ms")
+      played.push(line_of(number + 1, ">", 0, count))
+      if trouble is none { saved = played }
+    }
+
+    set_disk(book_contents(), trouble_at_end)
+    exit_code = end(window, way)
+    if saved != played and trouble_at_end is some(trouble) {
+      expect last_words(window) == "lying-bubble: Not saved: book: {trouble.why}"
+      expect exit_code == if way == :q { 1 } else { way.exit_code }
+      expect book_contents() == file_of(saved)
+    } else {
+      expect last_words(window) == "" and exit_code == way.exit_code
+      expect book_contents() == file_of(played)
+    }
+  })
+}
