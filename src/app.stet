@@ -1,5 +1,7 @@
 // The state of the whole game, and what the player can do to it. It knows nothing of the screen.
-import ./book { Book }
+import io
+import system { FsError }
+import ./book { BadLine, Book }
 import ./book_file
 import ./bubble { Side }
 import ./game
@@ -18,7 +20,9 @@ pub type Mode =
 pub type Showing = replay | lesson
 
 // A save is due from when a game is scored until it has been tried.
-pub type Saving = done | due | failed
+pub type Saving = done | due | failed(SaveProblem)
+
+pub type SaveProblem = no_path | bad_line(number: Int) | file(FsError)
 
 pub type App {
   pub readonly selected: JobNumber = 0,
@@ -326,8 +330,22 @@ pub fn App.save_if_due(edit self, path: Path?) {
   }
 
   if @saving is not :due { return }
-  @saving = :failed
+  @saving = :failed(:no_path)
   file = path else return
-  @book = book_file.save(file, @book) catch _ { return }
+  @book = book_file.save(file, @book) catch e {
+    @saving = match e {
+      BadLine(bad) => :failed(:bad_line(bad.number))
+      io.Error(why) => :failed(:file(why.reason))
+    }
+
+    return
+  }
+
   @saving = :done
+}
+
+pub fn App.renew_failed_save(edit self) {
+  require @job is none
+
+  if @saving is :failed(_) { @saving = :due }
 }

@@ -3,7 +3,7 @@ import io
 import ./book { Book }
 
 // The screen is frozen during a save, so it gives up on a window that's stuck in its own.
-const longest_wait = 5s
+pub const longest_wait = 5s
 
 pub fn load(path: Path) -> Book {
   contents = io.read(path) catch io.Error { reason: :missing, .. } { return Book.new() }

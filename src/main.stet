@@ -8,7 +8,7 @@ import settings
 import tasks
 import terminal
 import extra/term_ui as ui
-import ./app { App }
+import ./app { App, SaveProblem }
 import ./book { BadLine, Book }
 import ./book_file
 import ./view
@@ -20,8 +20,31 @@ data Options {
 
 Options is cli.Cli { book as "--book FILE" }
 
-// How long the program has to finish after a signal such as SIGTERM.
-const time_to_stop = 5s
+// How long the program has to finish after a signal such as SIGTERM. That's enough for two saves
+// that each give up on another window, and then to say so.
+const time_to_stop = 3 * book_file.longest_wait
+
+// Keeps a game whose screws are in, and gives a save that has failed one more try.
+fn save_at_end(edit app: App, book_path: Path?) {
+  app.leave_job()
+  app.save_if_due(book_path)
+  app.renew_failed_save()
+  app.save_if_due(book_path)
+}
+
+fn report_unsaved(problem: SaveProblem, book_path: Path?) {
+  why: LogLine = match problem {
+    :no_path => "there's no --book, and HOME isn't set"
+    :bad_line(number) => "line {number} isn't a game"
+    :file(reason) => "{reason}"
+  }
+
+  if book_path is some(path) {
+    Log.line("lying-bubble: Not saved: {path}: {why}")
+  } else {
+    Log.line("lying-bubble: Not saved: {why}")
+  }
+}
 
 // Takes over the terminal, runs the view until it ends, and then puts the terminal back.
 fn run_on_screen(edit app: App, book_path: Path?) -> ui.Ending {
@@ -34,9 +57,9 @@ fn run_on_screen(edit app: App, book_path: Path?) -> ui.Ending {
       },
     )
 
-    // A signal cancels this task, and the save has to work even then.
-    app.leave_job()
-    tasks.uncanceled(time_to_stop, () => app.save_if_due(book_path))
+    // A signal cancels this task, and the save has to work even then. It comes before the terminal
+    // is put back, since after that a second Ctrl-C would kill the program.
+    tasks.uncanceled(time_to_stop, () => save_at_end(edit app, book_path))
     ended
   })
 
@@ -59,12 +82,13 @@ pub fn main() -> u8 {
   }
 
   var app = App.new(records)
-  ending = run_on_screen(edit app, book_path) catch e {
-    return io.report(1, "lying-bubble: can't use the terminal: {e}")
+  exit_code: u8 = match run_on_screen(edit app, book_path) {
+    :quit => if app.saving is :done { 0 } else { 1 }
+    :interrupted => 130  // as a shell reports Ctrl-C
+  } catch e {
+    io.report(1, "lying-bubble: can't use the terminal: {e}")
   }
 
-  match ending {
-    :quit => 0
-    :interrupted => 130  // as a shell reports Ctrl-C
-  }
+  if app.saving is :failed(problem) { report_unsaved(problem, book_path) }
+  exit_code
 }

@@ -77,7 +77,8 @@ test "the book is the one that --book names, or else the one in HOME" {
 test "with no --book and no HOME, the game is played but not saved" {
   if each(true, false) { Env.vars["HOME"] = "" }
   play_honest_game()
-  expect main() == 0 and Stdout.out.contains("Not saved") and Fs.files.is_empty()
+  expect main() == 1 and Stdout.out.contains("Not saved") and Fs.files.is_empty()
+  expect Log.lines == ["lying-bubble: Not saved: there's no --book, and HOME isn't set"]
 }
 
 test "a bad line stops the program before it takes the screen" {

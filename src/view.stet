@@ -135,5 +135,5 @@ table keys_at_score(mode: Mode) -> Str {
 }
 
 fn draw_save_warning(edit frame: Frame, row: Int, app: App) {
-  if app.saving is :failed { frame.put(0, row, " Not saved ", bold(danger)) }
+  if app.saving is :failed(_) { frame.put(0, row, " Not saved ", bold(danger)) }
 }
