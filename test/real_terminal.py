@@ -1,0 +1,82 @@
+#!/usr/bin/env python3
+# Runs the built program, PROGRAM, on a real terminal that freezes or closes. A fake can't show that.
+import concurrent.futures, fcntl, os, pathlib, pty, select, signal, struct
+import subprocess, tempfile, termios, time
+
+WAITING = "Waiting for you"
+
+
+class Window:
+    def __init__(self):
+        self.book = pathlib.Path(tempfile.mkdtemp(dir=".")) / "book"
+        self.master, self.terminal = pty.openpty()
+        fcntl.ioctl(self.master, termios.TIOCSWINSZ, struct.pack("HHHH", 24, 80, 0, 0))
+        self.process = subprocess.Popen(
+            ["setsid", "--ctty", os.environ["PROGRAM"], "--book", self.book],
+            stdin=self.terminal, stdout=self.terminal, stderr=self.terminal,
+            env={"TERM": "xterm", "PATH": os.environ["PATH"]},
+        )
+        self.wait_for("Enter start")
+
+    def __enter__(self):
+        return self
+
+    def __exit__(self, *_):
+        self.process.kill()
+        self.process.wait()
+
+    def type(self, keys):
+        os.write(self.master, keys.encode())
+
+    # Reads what's drawn until it has this text, and returns it all.
+    def wait_for(self, text):
+        output = b""
+        while text.encode() not in output:
+            if select.select([self.master], [], [], 5)[0]:
+                output += os.read(self.master, 65536)
+            else:
+                raise AssertionError(f"it didn't show {text}, but {output[-2000:]}")
+        return output.decode(errors="replace")
+
+    # After this the terminal takes no output at all.
+    def freeze(self):
+        termios.tcflow(self.terminal, termios.TCOOFF)
+
+    def close(self):
+        os.close(self.master)
+
+
+def leaving_a_frozen_terminal_keeps_the_game(keys, way):
+    with Window() as window:
+        window.type("ssss\ra")
+        time.sleep(0.075)
+        window.type("a")
+        window.wait_for("The screws are in")
+        window.freeze()
+        window.type(keys)
+        time.sleep(1)
+        if way == "close":
+            window.close()
+        else:
+            window.process.send_signal(way)
+
+        deadline = time.monotonic() + 10
+        while not window.book.exists():
+            assert time.monotonic() < deadline, "the game was lost"
+            time.sleep(0.05)
+        assert window.book.read_text().startswith("5 <")
+
+
+cases = [
+    (leaving_a_frozen_terminal_keeps_the_game, keys, way)
+    for keys in ["", "q"]
+    for way in ["close", signal.SIGHUP, signal.SIGINT, signal.SIGTERM]
+]
+
+with concurrent.futures.ThreadPoolExecutor(len(cases)) as pool:
+    results = [pool.submit(*case) for case in cases]
+
+failures = [(case, result.exception()) for case, result in zip(cases, results) if result.exception()]
+for (test, *arguments), failure in failures:
+    print(f"{test.__name__} {arguments}: {failure!r}")
+raise SystemExit(1 if failures else 0)
