@@ -46,16 +46,28 @@ fn report_unsaved(problem: SaveProblem, book_path: Path?) {
   }
 }
 
+// The view cleans up with `write` as it ends. On a frozen terminal that would block even through a
+// signal, and nothing would be saved. So it's left to full_screen, which cleans up after the save.
+type ScreenWithoutCleanup {}
+
+ScreenWithoutCleanup is ScreenIo {
+  forward size, palette, is_full_screen, hold, release, draw, read, wait_for_resize, suspend
+
+  fn write(self, _text: Str) {}
+}
+
 // Takes over the terminal, runs the view until it ends, and then puts the terminal back.
 fn run_on_screen(edit app: App, book_path: Path?) -> ui.Ending {
   (ending, received) = terminal.full_screen(time_to_stop, screen => with ScreenIo = screen.io() {
-    ended = ui.run(
-      edit app,
-      ui.Options { uses_mouse: false },
-      (edit draft, edit provider) => with ui.View = edit provider {
-        view.show(edit draft, book_path)
-      },
-    )
+    ended = with ScreenIo = ScreenWithoutCleanup {} {
+      ui.run(
+        edit app,
+        ui.Options { uses_mouse: false },
+        (edit draft, edit provider) => with ui.View = edit provider {
+          view.show(edit draft, book_path)
+        },
+      )
+    }
 
     // A signal cancels this task, and the save has to work even then. It comes before the terminal
     // is put back, since after that a second Ctrl-C would kill the program.

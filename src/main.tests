@@ -22,6 +22,16 @@ test "q quits, and the terminal is put back" {
   expect Stdout.out.contains("Breath")
 }
 
+test "Ctrl-L clears the screen and draws it again, and quitting turns paste mode off" {
+  run_as_written()
+  Stdin.after(1s, "\x0c")
+  Stdin.after(2s, "q")
+  expect main() == 0
+  output = Stdout.out.utf8_lossy()
+  expect output.count("\x1b[2J") >= 2 and output.count("Enter start") == 2
+  expect output.split_text("\x1b[?2004h").list().last()?.contains("\x1b[?2004l") == true
+}
+
 test "Ctrl-C isn't a success" {
   run_as_written()
   Stdin.after(1s, "\x03")
