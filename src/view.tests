@@ -2,7 +2,7 @@
 import system { FakeDisk, FakeLog }
 import ./book { file_of }
 import ./book_file
-import ./bubble { Tilt }
+import ./bubble { Side, Tilt }
 import ./job { is_same, potted_in, tilted }
 import ./marble { room_reach }
 import ./plans { JobNumber, Plan }
@@ -1104,4 +1104,47 @@ test "a practice that's left after its screws still doesn't count" {
   if key == "\r" { expect player.wait_for_score() == 422 }
   player.press("m")
   expect player.best(5) == "☆ ☆ ☆ 0" and Fs.files["book"] == honest
+}
+
+// Time goes by in which the program gets nothing done, as when the terminal is frozen.
+fn Player.stall(edit self, time: Duration) { @session.advance(time) }
+
+test "a job whose tick comes late waits for me, and is then the same game" {
+  var player = Player.at_job(6)
+  player.tap("p", times: 1, period: 20)
+  player.stall(10s)
+  player.wait(200)
+  expect player.screen().contains(waiting) and player.screen().contains(" 20/90 ")
+  expect Fs.files.is_empty()
+  player.press("p")
+  expect player.ticks_to_screws() == 70 and Fs.files["book"] == file_of([line_of(6, ">", 0, 90)])
+}
+
+test "a tick that's a quarter of a second late still comes, and a later one doesn't" {
+  (lateness, ticks) = each((250ms, 21), (251ms, 20))
+  var player = Player.at_menu()
+  player.tap(each("\rp", "l", "ld"), times: 1, period: 20)
+  player.stall(tick + lateness)
+  _ = player.screen()
+  expect player.job().ticks == ticks and player.app.is_running == (ticks == 21)
+}
+
+test "time in a pause, after u, in the menu or at a score isn't lateness" {
+  (before, ticks, after) = each(("p", 1, "p"), ("u", 0, "p"), ("m", 0, "l"), ("", 70, "v"))
+  var player = Player.at_job(6)
+  player.tap("p", times: 1, period: 20)
+  player.tap(before, times: 1, period: ticks)
+  player.stall(10s)
+  player.press(after)
+  player.wait(400)
+  expect player.screen().contains("Score")
+}
+
+test "a key that's typed during a stall acts on the paused job" {
+  (key, stroke) = each((right, Side.right), (left, Side.left))
+  var player = Player.at_job(6)
+  player.tap("p", times: 1, period: 20)
+  player.stall(10s)
+  player.tap(key, times: 1, period: 1)
+  expect player.app.is_running and player.job().strokes[20..] == [stroke]
 }

@@ -1,18 +1,19 @@
 #!/usr/bin/env python3
 # Runs the built program, PROGRAM, on a real terminal that freezes or closes. A fake can't show that.
-import concurrent.futures, fcntl, os, pathlib, pty, select, signal, struct
+import concurrent.futures, fcntl, os, pathlib, pty, re, select, signal, struct
 import subprocess, tempfile, termios, time
 
-WAITING = "Waiting for you"
+# Ctrl-Z needs a shell to go back to. This one brings the program back at the next Enter.
+SHELL = ["bash", "-mc", '"$@"; read; fg', "bash"]
 
 
 class Window:
-    def __init__(self):
+    def __init__(self, shell=[]):
         self.book = pathlib.Path(tempfile.mkdtemp(dir=".")) / "book"
         self.master, self.terminal = pty.openpty()
         fcntl.ioctl(self.master, termios.TIOCSWINSZ, struct.pack("HHHH", 24, 80, 0, 0))
         self.process = subprocess.Popen(
-            ["setsid", "--ctty", os.environ["PROGRAM"], "--book", self.book],
+            ["setsid", "--ctty", *shell, os.environ["PROGRAM"], "--book", self.book],
             stdin=self.terminal, stdout=self.terminal, stderr=self.terminal,
             env={"TERM": "xterm", "PATH": os.environ["PATH"]},
         )
@@ -42,6 +43,9 @@ class Window:
     def freeze(self):
         termios.tcflow(self.terminal, termios.TCOOFF)
 
+    def thaw(self):
+        termios.tcflow(self.terminal, termios.TCOON)
+
     def close(self):
         os.close(self.master)
 
@@ -67,7 +71,37 @@ def leaving_a_frozen_terminal_keeps_the_game(keys, way):
         assert window.book.read_text().startswith("5 <")
 
 
-cases = [
+def expect_waiting_and_play_on(window):
+    output = window.wait_for("Waiting for you")
+    count = int(re.findall(r"(\d+)/90 centered", output)[-1])
+    assert count < 30 and not window.book.exists(), count
+    window.type("p")
+    window.wait_for("Score")
+    assert window.book.read_text() == "6 " + "." * 90 + "\n"
+
+
+def a_frozen_terminal_pauses_the_job():
+    with Window() as window:
+        window.type("w\rp")
+        window.wait_for(" 20/90")
+        window.freeze()
+        time.sleep(10)
+        window.thaw()
+        expect_waiting_and_play_on(window)
+
+
+def the_job_is_waiting_after_ctrl_z():
+    with Window(SHELL) as window:
+        window.type("w\rp")
+        window.wait_for(" 20/90")
+        window.type("\x1a")
+        window.wait_for("Stopped")
+        time.sleep(10)
+        window.type("\n")
+        expect_waiting_and_play_on(window)
+
+
+cases = [(a_frozen_terminal_pauses_the_job,), (the_job_is_waiting_after_ctrl_z,)] + [
     (leaving_a_frozen_terminal_keeps_the_game, keys, way)
     for keys in ["", "q"]
     for way in ["close", signal.SIGHUP, signal.SIGINT, signal.SIGTERM]
