@@ -1148,3 +1148,41 @@ test "a key that's typed during a stall acts on the paused job" {
   player.tap(key, times: 1, period: 1)
   expect player.app.is_running and player.job().strokes[20..] == [stroke]
 }
+
+type Milliseconds = Int where 0 <= it <= 400
+type StallKey = nothing | pause | swim | undo
+type Stalls = List<(Milliseconds, StallKey)> where it.size <= 30
+type Start = own | lesson | practice | after_screws
+
+test "whatever the delays and the keys, a job pauses exactly when its next tick is too late" (
+  start: Start,
+  stalls: Stalls,
+) {
+  var player = if start == :after_screws { Player.in_fifth_job(90) } else { Player.at_menu() }
+  player.press(["\rp", "l", "ld", ""][Int(start)])
+
+  // The model is whether the job is running, and the time since it last ticked or began to run.
+  var is_running = true, since = 0
+  for (delay, key) in stalls {
+    ticks = player.job().ticks
+    player.stall(Duration.from_ms(delay))
+    _ = player.screen()
+    since += delay
+    if since > 50 + 250 { is_running = false }
+    if not is_running { expect player.job().ticks == ticks }
+    if is_running and since >= 50 { expect player.job().ticks == ticks + 1 }
+    if player.job().ticks > ticks or not is_running { since = 0 }
+    expect player.app.is_running == is_running
+
+    is_watching = player.app.mode is :watching(_, _)
+    player.press(["", "p", "d", "u"][Int(key)])
+    is_running = match key {
+      :nothing => is_running
+      :pause => not is_running
+      :swim => true
+      :undo => is_running and is_watching
+    }
+
+    if not is_running { since = 0 }
+  }
+}
