@@ -56,4 +56,6 @@ None.
 - `u` takes no marble out of its cup, even the wrong cup, and no screws out of the shelf. It brings back a marble that's falling or on the floor. Between the screws and the score, it takes back only ticks since the screws.
 - Esc with another key within 50 ms is Alt and that key, and does nothing.
 - A terminal that's too small pauses the job. The keys to undo, retry, move on and leave still work.
-- Ctrl-Z stops the clock, and it runs again as soon as the game is back.
+- If a running job's next tick comes over a quarter of a second late, for whatever reason, the job pauses instead, as with `p`. That goes for watching and practice, and for coming back from Ctrl-Z. Time in a pause, in the menu, at a score or in an undo isn't lateness.
+- A tick is due a twentieth of a second after the one before, or after the job begins to run. That's by the time of day, so a computer that has slept pauses the job, and so does a clock that's put forward.
+- Keys that were typed while a tick was too late act on the paused job, so a stroke or `p` sets it going again.

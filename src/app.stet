@@ -10,6 +10,7 @@ import ./lessons
 import ./plans { JobNumber, job_count }
 
 const undo_ticks = 40
+const max_lateness = 250ms
 
 // Where a job's strokes come from. Only my own games count.
 pub type Mode =
@@ -33,7 +34,13 @@ pub type App {
   pub readonly saving: Saving = :done,
   pub readonly follows_unseen_score: Bool = false,  // Starting this job scored the game before it.
   stroke: Side? = none,                             // the latest key since the last tick
+  tick_due: Moment? = none,
 }
+  // Only a job that's running toward its score can be late.
+  claim if @tick_due is not none {
+    @is_running and @job is some(current) and not current.is_over()
+  }
+
   // The job that's being played is the selected one, so its score is kept under its own number.
   claim if @job is some(current) { current.plan == plans.all[@selected] }
   claim if @mode is :practice(from) { @job is some(current) and from.is_moment_of(current) }
@@ -152,8 +159,9 @@ pub fn App.retry(edit self) {
     :own => @start()
     :watching(showing, recording) => @watch(showing, recording)
     :practice(from) => {
-      @job = from
+      moment = copy from
       @pause()
+      @job = moment
     }
   }
 }
@@ -192,15 +200,16 @@ pub fn App.undo(edit self) {
     :practice(from) => from.ticks
   }
 
-  @job = current.taken_back_to(max(current.ticks - undo_ticks, earliest))
+  earlier = current.taken_back_to(max(current.ticks - undo_ticks, earliest))
   @pause()
+  @job = earlier
 }
 
 pub fn App.leave_job(edit self) {
   @skip_to_score()
+  @pause()
   @job = none
   @mode = :own
-  @pause()
 }
 
 // While I'm watching, this takes over, unless the screws are in.
@@ -225,6 +234,20 @@ pub fn App.pause(edit self) {
 
   @stroke = none
   @is_running = false
+  @tick_due = none
+}
+
+// Notes when the next tick is due, unless that's known already.
+pub fn App.expect_tick(edit self, due: Moment) {
+  if @tick_due is none and @is_running and @job is some(current) and current.final_score() is none {
+    @tick_due = due
+  }
+}
+
+pub fn App.pause_if_late(edit self, now: Moment) {
+  claim @job == old @job and @mode == old @mode
+
+  if @tick_due is some(due) and now - due > max_lateness { @pause() }
 }
 
 pub fn App.toggle_pause(edit self) {
@@ -265,6 +288,7 @@ pub fn App.tick(edit self) {
       and current.carpenter == earlier.carpenter.after(current.bubble.position)
   }
 
+  @tick_due = none
   edit current = @job else return
   can_count = @mode is :own and current.final_score() is none
   current.tick(next_stroke(current, @mode, @stroke.take()))

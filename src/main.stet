@@ -64,7 +64,8 @@ fn run_on_screen(edit app: App, book_path: Path?) -> ui.Ending {
         edit app,
         ui.Options { uses_mouse: false },
         (edit draft, edit provider) => with ui.View = edit provider {
-          view.show(edit draft, book_path)
+          // The monotonic clock would miss the time that the computer spends asleep.
+          view.show(edit draft, book_path, Clock.now())
         },
       )
     }

@@ -19,8 +19,10 @@ const floor_row = stage_rows - 3
 const hint_row = stage_rows - 2
 const keys_row = stage_rows - 1
 
-// This runs again after every key or timer, so the state changes only in answer to one of those.
-pub fn show(edit app: App, book_path: Path?) {
+// This runs again after every key or timer, so the state changes only in answer to one of those, or
+// to a tick that hasn't come in time.
+pub fn show(edit app: App, book_path: Path?, now: Moment) {
+  app.pause_if_late(now)  // This is first, so that it can't drop a key that was typed meanwhile.
   if app.job is none { menu_keys(edit app) } else { job_keys(edit app) }
   if is_typed('q') { ui.quit() }
   ui.with_size((columns, rows) => {
@@ -31,6 +33,7 @@ pub fn show(edit app: App, book_path: Path?) {
       if fits { app.tick() } else { app.pause() }
     }
 
+    app.expect_tick(now + tick)
     app.save_if_due(book_path)  // A tick or a key may just have brought the score.
     if fits {
       ui.canvas((edit frame) => draw(edit frame, app))

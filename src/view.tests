@@ -16,7 +16,7 @@ const left = "\x1b[D"
 const right = "\x1b[C"
 const escape = "\x1b"
 
-type Player { app: App, session: ui.Session }
+type Player { app: App, session: ui.Session, now: Moment = Moment.epoch() }
 
 // A player who has just started the program. All of a test's players share one book.
 fn Player.at_menu() -> Player {
@@ -35,7 +35,7 @@ fn Player.new() -> Player {
 fn Player.job(self) -> Job { @app.job else panic("the menu is showing") }
 
 fn Player.frame(edit self) -> Frame {
-  @session.render((edit provider) => with ui.View = edit provider { show(edit @app, "book") })
+  @session.render((edit provider) => with ui.View = edit provider { show(edit @app, "book", @now) })
 }
 
 fn Player.screen(edit self) -> Text { @frame().text() }
@@ -45,9 +45,15 @@ fn Player.press(edit self, keys: Str) {
   _ = @screen()
 }
 
+// Time goes by in which the view doesn't run.
+fn Player.stall(edit self, time: Duration) {
+  @session.advance(time)
+  @now += time
+}
+
 fn Player.wait(edit self, ticks: Int) {
   for _ in 0..ticks {
-    @session.advance(tick)
+    @stall(tick)
     _ = @screen()
   }
 }
@@ -339,7 +345,7 @@ test "a tick is a twentieth of a second, however many keys are pressed" {
   var player = Player.new()
   player.press(" ")
   for step in 0..100 {
-    player.session.advance(10ms)
+    player.stall(10ms)
     player.press(if step / 5 % 2 == 0 { left } else { right })
   }
 
@@ -1105,9 +1111,6 @@ test "a practice that's left after its screws still doesn't count" {
   player.press("m")
   expect player.best(5) == "☆ ☆ ☆ 0" and Fs.files["book"] == honest
 }
-
-// Time goes by in which the program gets nothing done, as when the terminal is frozen.
-fn Player.stall(edit self, time: Duration) { @session.advance(time) }
 
 test "a job whose tick comes late waits for me, and is then the same game" {
   var player = Player.at_job(6)

@@ -17,8 +17,15 @@ fn score_in_both_windows() {
   wait(500ms)
   first.type_text("\r ")
   for window in [first, second] {
-    // A window that's held up skips beats, so there's no fixed time by which it has its score.
-    while window.exit_code() is none and not window.terminal_output().contains("Score") { wait(1s) }
+    // A window that's held up pauses, so there's no fixed time by which it has its score.
+    while window.exit_code() is none and not window.terminal_output().contains("Score") {
+      drawn = window.terminal_output().size
+      wait(1s)
+      if window.exit_code() is none and window.terminal_output().size == drawn {
+        window.type_text("p")
+      }
+    }
+
     window.type_text("q")
     _ = window.wait_for_exit(10s)
   }

@@ -35,6 +35,9 @@ class Window:
         while text.encode() not in output:
             if select.select([self.master], [], [], 5)[0]:
                 output += os.read(self.master, 65536)
+            elif b"Waiting for you" in output:
+                self.type("p")  # A busy machine has made a tick late.
+                output = b""
             else:
                 raise AssertionError(f"it didn't show {text}, but {output[-2000:]}")
         return output.decode(errors="replace")

@@ -13,6 +13,11 @@ import extra/tui
 fn wait_for(terminal: net.Conn, edit screen: tui.Pane, text: Str) {
   while not screen.frame(0).text().contains(text) {
     output = tasks.limit_waits(10s, () => terminal.next()) catch _ { none }
+    if output is none and screen.frame(0).text().contains("Waiting for you") {
+      terminal.add("p".bytes)  // A busy machine has made a tick late.
+      continue
+    }
+
     _ = screen.push(output else panic("it didn't show {text}, but {screen.frame(0).text()}"))
   }
 }
