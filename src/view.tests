@@ -4,6 +4,7 @@ import ./book { file_of }
 import ./book_file
 import ./bubble { Side, Tilt }
 import ./job { is_same, potted_in, tilted }
+import ./lessons
 import ./marble { room_reach }
 import ./plans { JobNumber, Plan }
 import ./playing { Bursts, Pile, bubble_column, colors_of, columns_with, line_of, pile_at }
@@ -1188,4 +1189,36 @@ test "whatever the delays and the keys, a job pauses exactly when its next tick 
 
     if not is_running { since = 0 }
   }
+}
+
+// A player who has paused a job's lesson, counting from 1, after this many ticks.
+fn Player.in_lesson(number: Int, ticks: Int) -> Player {
+  var player = Player.at_menu()
+  player.tap(down.repeat(number - 1) + "l", times: 1, period: ticks)
+  player.press("p")
+  player
+}
+
+// The marbles that are below the shelf, and above the cups.
+fn Player.air(edit self) -> Text { marbles_in(@screen().lines()[15..19]) }
+
+fn Player.marbles_seen(edit self) -> Int {
+  @screen().lines()[8..].sum(row => columns_with(row, "●○◉").size)
+}
+
+test "a lesson's pause doesn't hide a falling marble" {
+  var player = Player.in_lesson(3, ticks: 120)
+  expect player.marbles_seen() == 3 and player.air() == "○ 10"
+  expect player.screen().contains(watch_on) and player.mark().contains("Lesson")
+}
+
+test "my own game's pause doesn't hide a falling marble, or the hint" {
+  var player = Player.at_job(3)
+  for stroke in lessons.of(2).strokes[..120] {
+    player.tap(if stroke == :left { left } else if stroke == :right { right } else { "" }, 1, 1)
+  }
+
+  player.press("p")
+  expect player.marbles_seen() == 3 and player.air() == "○ 10"
+  expect player.screen().contains(waiting) and player.screen().contains(plans.all[2].hint)
 }
