@@ -23,6 +23,10 @@ fn Job.hold(edit self, place: Int, ticks: Int) {
 // For other modules' tests, which can't set a job's slope themselves.
 pub fn tilted(job: Job, tilt: Tilt) -> Job { Job { ..job, tilt } }
 
+pub fn with_marbles(job: Job, marbles: List<Marble>) -> Job {
+  Job { ..job, plan: Plan { ..job.plan, marbles }, marbles }
+}
+
 pub fn is_same(one: Job, other: Job) -> Bool {
   (one.strokes, one.ticks, one.bubble, one.tilt, one.marbles)
       == (other.strokes, other.ticks, other.bubble, other.tilt, other.marbles)

@@ -2,7 +2,9 @@
 import extra/tui { Color, Run }
 import ./bubble { Side }
 import ./job { Job }
-import ./marble { Kind, Marble, Place, Room, per_column, room_reach, shelf_reach }
+import ./marble {
+  Flight, Kind, Marble, Place, Room, per_column, per_row, room_reach, shelf_reach,
+}
 import ./plans { Plan }
 
 // A place in the vial, and how many ticks to hover there.
@@ -87,6 +89,26 @@ pub fn pile_at(middle: Int, pile: Pile, room: Room) -> List<Marble> {
   }
 
   marbles
+}
+
+type Column = Int where -room_reach <= it <= room_reach
+type Row = Int where -2 <= it <= 8
+
+// Marbles anywhere in the room. Each has a kind and a column, is some rows below the shelf or else
+// on it, and has a sideways speed.
+pub type Scatter = List<(Kind, Column, Row?, i8)> where it.size <= 12
+
+pub fn scattered(scatter: Scatter) -> List<Marble> {
+  scatter.map(((kind, column, row, pace)) => {
+    speed = Int(pace) * 100
+    place: Place = if row is some(below) {
+      :falling(Flight { x: column * per_column, speed, depth: below * per_row })
+    } else {
+      :rolling(column * shelf_reach / room_reach * per_column, speed)
+    }
+
+    Marble { kind, place }
+  })
 }
 
 pub fn can_lie_at(column: Int, is_spilled: Bool, room: Room) -> Bool {

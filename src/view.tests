@@ -1,13 +1,16 @@
 // A Session runs the view with no terminal.
 import system { FakeDisk, FakeLog }
+import extra/tui { Color }
 import ./book { file_of }
 import ./book_file
 import ./bubble { Side, Tilt }
-import ./job { is_same, potted_in, tilted }
+import ./job { is_same, potted_in, tilted, with_marbles }
 import ./lessons
 import ./marble { room_reach }
 import ./plans { JobNumber, Plan }
-import ./playing { Bursts, Pile, bubble_column, colors_of, columns_with, line_of, pile_at }
+import ./playing {
+  Bursts, Pile, Scatter, bubble_column, colors_of, columns_with, line_of, pile_at, scattered,
+}
 
 with Fs, Disk, FileInfo, FileControl = FakeDisk.new(), Log = FakeLog.new()
 
@@ -1221,4 +1224,46 @@ test "my own game's pause doesn't hide a falling marble, or the hint" {
   player.press("p")
   expect player.marbles_seen() == 3 and player.air() == "○ 10"
   expect player.screen().contains(waiting) and player.screen().contains(plans.all[2].hint)
+}
+
+type Ticks = Int where 0 <= it <= 100
+type Playing = own | lesson | practice
+
+// Each marble and ▾ on the screen, with its row, its column and its color.
+fn sights_in(frame: Frame) -> List<(Int, Int, Char, Color)> {
+  (screen, runs) = (frame.text(), frame.runs())
+  var sights = List<(Int, Int, Char, Color)>()
+  for row, text in screen.lines() {
+    for at in columns_with(text, "●○◉▾") {
+      sights.push((row, at, text.char_list()[at], colors_of(runs[row])[at]))
+    }
+  }
+
+  sights
+}
+
+test "wherever the marbles are, a pause hides none of them, no ▾ and none of the words" (
+  number: JobNumber,
+  scatter: Scatter,
+  tilt: Tilt,
+  ticks: Ticks,
+  how: Playing,
+) {
+  var app = App.new(), current = Job.new(plans.all[number])
+  for _ in 0..ticks { current.tick(none) }
+  if how != :own { app.watch_lesson() }
+  if how == :practice { app.swim(:left) }
+  if how == :own { app.toggle_pause() }
+
+  current = tilted(with_marbles(current, scattered(scatter)), tilt)
+  if current.final_score() is not none { return }
+  var running = Frame.new((80, 24)), paused = Frame.new((80, 24))
+  draw_job(edit running, current, app)
+  app.pause()
+  draw_job(edit paused, current, app)
+  expect sights_in(paused) == sights_in(running)
+
+  (before, after) = (running.text(), paused.text())
+  expect after.contains(if how == :lesson { watch_on } else { waiting })
+  for row in [mark_row, hint_row, keys_row] { expect after.lines()[row] == before.lines()[row] }
 }
