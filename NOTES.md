@@ -49,6 +49,7 @@ None.
 - A line of the book may end in CR LF, and a line of spaces or tabs is blank. Any other stray character makes a line bad.
 - Blank lines count toward a bad line's number, and the last line needs no newline.
 - While I'm watching, each stroke has its own arrow for 8 ticks, even a stroke without breath. Practice has no arrows.
+- A pause hides no marble and no `▾`, nor the hint, the mark or the keys. Its message is on the floor.
 - A pause or `u` drops a stroke whose tick hasn't come, so it isn't recorded. If that stroke took over, it's still practice.
 - After the screws, a swimming key ends a pause in a replay or a lesson, as in play, and does nothing else.
 - `v` at a practice's score replays all of it: the strokes that I watched, and then mine.

@@ -2,9 +2,7 @@
 import extra/tui { Color, Run }
 import ./bubble { Side }
 import ./job { Job }
-import ./marble {
-  Flight, Kind, Marble, Place, Room, per_column, per_row, room_reach, shelf_reach,
-}
+import ./marble { Flight, Kind, Marble, Place, Room, per_column, per_row, room_reach, shelf_reach }
 import ./plans { Plan }
 
 // A place in the vial, and how many ticks to hover there.

@@ -11,6 +11,9 @@ const slope_row = 7
 const shelf_row = 11
 const rim_row = shelf_row + marble.rim_depth / per_row
 
+// No marble or ▾ is ever in this row, so a message there hides nothing.
+pub const floor_row = rim_row + 2
+
 // A block that fills a cell from the bottom, by how many eighths it leaves empty.
 const blocks: [Str; 8] = ["█", "▇", "▆", "▅", "▄", "▃", "▂", "▁"]
 
@@ -33,7 +36,7 @@ pub fn draw(edit frame: Frame, job: Job) {
   draw_slope(edit frame, job.tilt)
   frame.put(middle_column - 24, shelf_row, "╌".repeat(49), ink(faint))  // true level
   draw_shelf(edit frame, job)
-  frame.put(0, rim_row + 2, "▀".repeat(stage_columns), ink(faint))
+  frame.put(0, floor_row, "▀".repeat(stage_columns), ink(faint))
   for cup in job.plan.room.cups { draw_cup(edit frame, cup, job.marbles) }
   for one in job.marbles { draw_aim(edit frame, one, job) }
   for one in spread.apart(job.marbles, job.plan.room) { draw_marble(edit frame, one, job.tilt) }

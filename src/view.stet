@@ -15,7 +15,6 @@ import ./scene
 
 pub const tick = 50ms
 
-const floor_row = stage_rows - 3
 const hint_row = stage_rows - 2
 const keys_row = stage_rows - 1
 
@@ -102,9 +101,9 @@ fn draw_job(edit frame: Frame, current: Job, app: App) {
     return
   }
 
-  if app.follows_unseen_score { draw_save_warning(edit frame, floor_row, app) }
+  if app.follows_unseen_score { draw_save_warning(edit frame, scene.floor_row, app) }
   if not app.is_running {
-    centered(edit frame, 16, pause_message(app.mode), bold(brass))
+    centered(edit frame, scene.floor_row, " {pause_message(app.mode)} ", bold(brass))
   }
 
   if current.is_fixed() {

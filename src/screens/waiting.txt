@@ -14,11 +14,11 @@
 
 
 
-                          Waiting for you. Tap ← or →.
+
 
 
                                                ▐       ▌           ▐       ▌
                                                  glass               steel
-▀▀▀▀▀▀▀▀▀▀▀▀▀▀▀▀▀▀▀▀▀▀▀▀▀▀▀▀▀▀▀▀▀▀▀▀▀▀▀▀▀▀▀▀▀▀▀▀▀▀▀▀▀▀▀▀▀▀▀▀▀▀▀▀▀▀▀▀▀▀▀▀▀▀▀▀▀▀▀▀
+▀▀▀▀▀▀▀▀▀▀▀▀▀▀▀▀▀▀▀▀▀▀▀▀▀ Waiting for you. Tap ← or →. ▀▀▀▀▀▀▀▀▀▀▀▀▀▀▀▀▀▀▀▀▀▀▀▀▀
         A slow marble drops through a knothole, and a fast one jumps it.
             ← → swim   p pause   u undo   r retry   m menu   q quit
