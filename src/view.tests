@@ -6,7 +6,7 @@ import ./book_file
 import ./bubble { Side, Tilt }
 import ./job { is_same, potted_in, tilted, with_marbles }
 import ./lessons
-import ./marble { room_reach }
+import ./marble { Kind, room_reach }
 import ./plans { JobNumber, Plan }
 import ./playing {
   Bursts, Pile, Scatter, bubble_column, colors_of, columns_with, line_of, pile_at, scattered,
@@ -1266,4 +1266,35 @@ test "wherever the marbles are, a pause hides none of them, no ▾ and none of t
   (before, after) = (running.text(), paused.text())
   expect after.contains(if how == :lesson { watch_on } else { waiting })
   for row in [mark_row, hint_row, keys_row] { expect after.lines()[row] == before.lines()[row] }
+}
+
+// Each ▾ in the room, from left to right and then upward, with its kind, its column from the middle
+// and how far it is above the usual row. A kind is known by its color in the legend.
+fn aims_in(frame: Frame) -> List<(Str, Int, Int)> {
+  sights = sights_in(frame)
+  legend = sights.filter(((row, _, _, _)) => row == 7).map(((_, _, _, color)) => color)
+  var aims = List<(Str, Int, Int)>()
+  for (row, at, symbol, color) in sights {
+    if symbol != '▾' or row == hint_row { continue }
+    kind = legend.find(color) else panic("no kind has that color")
+    aims.push((Kind.all[kind].name, at - 40, 18 - row))
+  }
+
+  aims.sorted_by(((_, column, height)) => (column, height))
+}
+
+test "steel and glass that are bound for one column each have a ▾ there" {
+  var player = Player.at_job(4)
+  player.tap(left, times: 4, period: 1)
+  player.wait(101)
+  expect aims_in(player.frame()) == [("steel", -23, 0), ("glass", -23, 1)]
+  expect player.wait_for_score() == 228
+}
+
+test "a pause shows every kind's ▾, every marble and its whole message" {
+  var player = Player.in_lesson(6, ticks: 84)
+  expect aims_in(player.frame())
+    == [("steel", -28, 0), ("glass", -23, 0), ("clay", -9, 0), ("steel", -8, 0), ("clay", -8, 1)]
+  expect player.marbles_seen() == 5 and player.air().contains("● -7")
+  expect player.screen().contains(watch_on)
 }
