@@ -6,7 +6,7 @@ import ./book_file
 import ./bubble { Side, Tilt }
 import ./job { is_same, potted_in, tilted, with_marbles }
 import ./lessons
-import ./marble { Kind, room_reach }
+import ./marble { Kind, Marble, column_of, room_reach }
 import ./plans { JobNumber, Plan }
 import ./playing {
   Bursts, Pile, Scatter, bubble_column, colors_of, columns_with, line_of, pile_at, scattered,
@@ -1297,4 +1297,49 @@ test "a pause shows every kind's ▾, every marble and its whole message" {
     == [("steel", -28, 0), ("glass", -23, 0), ("clay", -9, 0), ("steel", -8, 0), ("clay", -8, 1)]
   expect player.marbles_seen() == 5 and player.air().contains("● -7")
   expect player.screen().contains(watch_on)
+}
+
+// A slow model: the column in which a loose marble lands, or none if it stays on the shelf.
+fn model_landing(one: Marble, current: Job) -> Int? {
+  if one.place is :potted(_, _) | :spilled(_) { return none }
+  var later = one
+  while later.after(current.tilt, current.plan.room) != later {
+    later = later.after(current.tilt, current.plan.room)
+  }
+
+  if later.place is :potted(x, _) | :spilled(x) { column_of(x) } else { none }
+}
+
+type Kinds = List<Kind> where it.size <= 3
+
+test "in play and in a pause, each kind has a ▾ wherever it will land, unless a marble is in front" (
+  number: JobNumber,
+  scatter: Scatter,
+  twins: Kinds,
+  tilt: Tilt,
+  is_paused: Bool,
+) {
+  // Marbles seldom share a column by chance, so some of them have twins of other kinds.
+  var marbles = scattered(scatter)
+  for one in scattered(scatter).first_items(3) {
+    marbles += twins.map(kind => Marble { ..one, kind })
+  }
+
+  var app = App.new(), frame = Frame.new((80, 24))
+  if not is_paused { app.toggle_pause() }
+  current = tilted(with_marbles(Job.new(plans.all[number]), marbles), tilt)
+  draw_job(edit frame, current, app)
+
+  screen = frame.text()
+  landings = marbles.map(one => (one.kind, model_landing(one, current)))
+  var expected = List<(Str, Int, Int)>()
+  for column in -room_reach..=room_reach {
+    bound = [Kind.steel, :glass, :clay].filter(kind => landings.has((kind, column)))
+    for height, kind in bound {
+      is_behind_marble = columns_with(screen.lines()[18 - height], "●○◉").has(column + 40)
+      if not is_behind_marble { expected.push((kind.name, column, height)) }
+    }
+  }
+
+  expect aims_in(frame) == expected
 }
