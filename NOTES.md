@@ -19,6 +19,7 @@ None.
 13. Saving never lowers any job's points or stars in the book, and a save that fails or is cut short leaves the old book whole.
 14. After `u`, the job is exactly as it was at the moment that it went back to, and the same strokes from there give the same game.
 15. However I leave or quit, a game of my own whose screws are in counts in the book, or I'm told "Not saved".
+16. In play and in a pause, each kind that will land somewhere has a `▾` there, unless a marble is in front of it.
 
 ## Other rules
 - The shelf starts level, and a job's clock starts at the first stroke, or at the pause key.
@@ -35,6 +36,7 @@ None.
 - A marble is at rest if it's on the floor, or on the shelf with no speed. Of those at rest in one column of the shelf, or of the floor, the one that started furthest left is drawn there. The others, in the same order, are each drawn in the nearest free column. A tie goes to the one nearer the middle of the room, and then to the left one.
 - A column is free if no marble is at rest in it or has been moved to it. On the shelf it needs wood, which the marble sits on. On the floor it's inside the room, and not under a cup's mouth.
 - A moving marble is drawn in its true column. While it shares a cell with another, the one that started further right is seen.
+- The `▾` in one column are stacked upward from just above the cups, with no gaps: steel lowest, then glass, then clay. Marbles of one kind share one.
 - Holding → may win the first job, which is there to teach the game.
 - All six jobs are open from the start. Each keeps its game with the most points and its game with the most stars, in the record book.
 - Every scored game of my own is followed by a save, even one that's worth 0 or beats nothing. The only other save is when the program ends, if the latest one failed, even if that was the save of the game just left.

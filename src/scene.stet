@@ -38,7 +38,7 @@ pub fn draw(edit frame: Frame, job: Job) {
   draw_shelf(edit frame, job)
   frame.put(0, floor_row, "▀".repeat(stage_columns), ink(faint))
   for cup in job.plan.room.cups { draw_cup(edit frame, cup, job.marbles) }
-  for one in job.marbles { draw_aim(edit frame, one, job) }
+  draw_aims(edit frame, job)
   for one in spread.apart(job.marbles, job.plan.room) { draw_marble(edit frame, one, job.tilt) }
 }
 
@@ -104,11 +104,23 @@ fn draw_cup(edit frame: Frame, cup: Cup, marbles: [Marble]) {
   }
 }
 
-// Marks where a loose marble will land if the slope stays as it is.
-fn draw_aim(edit frame: Frame, one: Marble, job: Job) {
-  if one.place is :potted(_, _) | :spilled(_) { return }
-  if one.fate(job.tilt, job.plan.room) is :potted(x, _) | :spilled(x) {
-    frame.put(middle_column + column_of(x), rim_row - 1, "▾", ink(color_of(one.kind)))
+// The column where a loose marble will land if the slope stays as it is.
+fn aim_of(one: Marble, job: Job) -> Int? {
+  if one.place is :potted(_, _) | :spilled(_) { return none }
+  (:potted(x, _) | :spilled(x)) = one.fate(job.tilt, job.plan.room) else return none
+  column_of(x)
+}
+
+// Each kind that's bound for a column has one ▾ there, on top of those of the kinds before it.
+fn draw_aims(edit frame: Frame, job: Job) {
+  var marked = List<Int>()  // the column of each ▾ so far
+  for kind in Kind.all {
+    columns = job.marbles.filter(one => one.kind == kind).filter_map(one => aim_of(one, job))
+    for column in Set.of(columns) {
+      row = rim_row - 1 - marked.count(other => other == column)
+      frame.put(middle_column + column, row, "▾", ink(color_of(kind)))
+      marked.push(column)
+    }
   }
 }
 
