@@ -16,7 +16,7 @@ table WayOut   | exit_code: Int {
   sigterm      | 143
 }
 
-fn end(window: HostProcess, way: WayOut) -> Int? {
+fn ask_to_end(window: HostProcess, way: WayOut) {
   match way {
     :q => window.type_text("q")
     :ctrl_c => window.type_text("\x03")
@@ -24,7 +24,10 @@ fn end(window: HostProcess, way: WayOut) -> Int? {
     :end_of_input => window.close_input()
     :sigterm => window.signal(:term)
   }
+}
 
+fn end(window: HostProcess, way: WayOut) -> Int? {
+  ask_to_end(window, way)
   window.wait_for_exit(20s)
 }
 
@@ -199,5 +202,23 @@ test "whichever saves fail, and however I quit, my games are in the book or I'm 
       expect last_words(window) == "" and exit_code == way.exit_code
       expect book_contents() == file_of(played)
     }
+  })
+}
+
+test "ending the program during a slow save, even twice, doesn't lose the game" with scenarios {
+  way = each(WayOut.all)
+  ticks = each(100, 300)  // before the save at the score, and during it
+  scenarios.run(program.main, autostart: false, files: [("book", "")], () => {
+    window = open_window("--book book")
+    expect main_host().edit_disk(disk => disk.stall("book"))
+    window.type_text("ssss")
+    play(window, "a", strokes: 2, until_tick: ticks)
+    ask_to_end(window, way)
+    wait(3s)
+    if way != :end_of_input { window.type_text("\x03") }
+    wait(3s)
+    _ = main_host().edit_disk(disk => disk.stall(none))
+    expect window.wait_for_exit(20s) == way.exit_code and last_words(window) == ""
+    expect read_file_bytes("book") == file_of([fifth_job_222])
   })
 }
