@@ -60,7 +60,9 @@ pub type App {
   }
 
   claim every method except [save_if_due] {
-    @book == old @book or (old self).awaits_score() or (@job is some(current) and current.is_over())
+    @book == old @book
+      or (@job is some(current) and current.is_over())
+      or ((old self).awaits_score() and not @awaits_score())
   }
 
   // Once its screws are in, my game is never dropped. It's still here, or the book has counted it.
@@ -368,6 +370,7 @@ pub fn App.save_if_due(edit self, path: Path?) {
   @saving = :done
 }
 
+// Calls for one more try, if the latest save failed.
 pub fn App.renew_failed_save(edit self) {
   require @job is none
 
