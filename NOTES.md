@@ -39,11 +39,12 @@ None.
 - The `▾` in one column are stacked upward from just above the cups, with no gaps: steel lowest, then glass, then clay. Marbles of one kind share one.
 - Holding → may win the first job, which is there to teach the game.
 - All six jobs are open from the start. Each keeps its game with the most points and its game with the most stars, in the record book.
-- Every scored game of my own is followed by a save, even one that's worth 0 or beats nothing. The only other save is when the program ends, if the latest one failed, even if that was the save of the game just left.
-- If that last try fails too, the program puts the screen back and says "Not saved" on standard error, with the book's name if it has one, and why. `q` then exits with 1. Ctrl-C exits with 130, and a signal ends it by that signal, whether or not it saved.
-- After a signal, the program has 15 seconds to save and to put the screen back.
+- Every scored game of my own is followed by a save, even one that's worth 0 or beats nothing.
 - Once the screws are in on my own game, paused or not, `m`, Esc, `r`, `q`, Ctrl-C, closing the window and a signal such as SIGTERM first score and save it, without showing the score. A game that's left before its screws isn't kept.
 - If that save fails after `r`, the new try says "Not saved" on the floor, since there was no score to say it.
+- The only other save is one more try as the program ends, if the latest save failed, even if that was the save of the game just left.
+- If that last try fails too, the program puts the screen back and says "Not saved" on standard error, with the book's name if it has one, and why. `q` then exits with 1. Ctrl-C exits with 130, and a signal ends it by that signal, whether or not it saved.
+- After a signal, the program has 15 seconds to save and to put the screen back.
 - A save writes all of my bests, so it brings back those that were deleted from the file meanwhile. One that fails takes in nothing from the file.
 - A save waits 5 seconds for another window that's stuck in its own, and then it's "Not saved".
 - The book's folder isn't made: if it's missing, the book is empty and saving fails.
