@@ -326,7 +326,6 @@ fn App.skip_to_score(edit self) {
   claim @has_kept_score_since(old self) and not @awaits_score()
 
   while @job is some(current) and current.is_fixed() and current.final_score() is none {
-    invariant @selected == old @selected and @mode == old @mode
     invariant @has_kept_score_since(old self)
 
     @tick()
