@@ -1,5 +1,8 @@
 import ./game { game_on, made_up }
-import ./playing { line_of }
+import ./known_games {
+  first_job_408, first_job_idle, second_job_410, second_job_508, second_job_612,
+  second_job_612_tied, third_job_608,
+}
 
 // A book that has taken in the games on these lines, in order.
 pub fn book_of(lines: [Text]) -> Book {
@@ -11,30 +14,29 @@ pub fn book_of(lines: [Text]) -> Book {
 pub fn file_of(lines: [Text]) -> List<u8> { lines.map(line => "{line}\n").join("").into_bytes() }
 
 test "a job keeps its points game and then its stars game, once if they're the same" {
-  (starry, rich) = (line_of(2, "<", 288, 0), line_of(2, "<", 10, 258))
-  var book = book_of([starry, rich])
-  expect book.contents() == file_of([rich, starry])
-  expect book.best(1) == Best { points: 508, stars: 1 } and book.points_game(1) == game_on(rich)
+  var book = book_of([second_job_410, second_job_508])
+  expect book.contents() == file_of([second_job_508, second_job_410])
+  expect book.best(1) == Best { points: 508, stars: 1 }
+    and book.points_game(1) == game_on(second_job_508)
 
-  book.add(game_on(line_of(2, ">", 20, 255)))
-  expect book.contents() == file_of([line_of(2, ">", 20, 255)])
+  book.add(game_on(second_job_612))
+  expect book.contents() == file_of([second_job_612])
 }
 
 test "on a full tie, the earlier line stays" {
-  (right, left) = (line_of(2, ">", 20, 255), line_of(2, "<", 15, 256))
-  (earlier, later) = each((right, left), (left, right))
+  (earlier, later) =
+    each((second_job_612, second_job_612_tied), (second_job_612_tied, second_job_612))
   expect parse(file_of([earlier, later])).contents() == file_of([earlier])
 }
 
 test "lines are read in any order, with blank ones between, and written in job order" {
-  (first, third) = (line_of(1, ">", 10, 248), line_of(3, ">", 288, 0))
-  book = parse("\n{third}\r\n \t\r\n\n{line_of(1, ">", 0, 60)}\n{third}\n{first}")
-  expect book.contents() == file_of([first, third])
+  book = parse("\n{third_job_608}\r\n \t\r\n\n{first_job_idle}\n{third_job_608}\n{first_job_408}")
+  expect book.contents() == file_of([first_job_408, third_job_608])
   expect parse(each("", "\n\n")).contents().is_empty()
 }
 
 test "the first bad line is named, counting blank ones, even if it isn't text" {
-  good = line_of(1, ">", 0, 60)
+  good = first_job_idle
   expect parse("oops") fails BadLine { number: 1 }
   expect parse("{good}\n\n{good}.\noops\n") fails BadLine { number: 3 }
   expect parse(concat(["{good}\n", [0xff], "\n{good}\n"])) fails BadLine { number: 2 }

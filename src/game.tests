@@ -1,4 +1,8 @@
-import ./playing { Bursts, line_of, played_out }
+import ./known_games {
+  first_job_408, first_job_510, first_job_idle, idle_line, line_of, second_job_410, second_job_508,
+  second_job_612, third_job_608,
+}
+import ./playing { Bursts, played_out }
 
 // The game on a line that's known to be good.
 pub fn game_on(line: Str) -> Game { parse(line) else panic("the line is bad") }
@@ -10,13 +14,13 @@ pub fn made_up(number: JobNumber, points: Size, stars: Size, label: Size = 0) ->
 
 test "a line is worth what its strokes earn" {
   (line, points, stars) = each(
-    (line_of(1, ">", 0, 60), 0, 0),
-    (line_of(1, ">", 10, 248), 408, 2),
-    (line_of(1, ">", 278, 0), 510, 3),
-    (line_of(2, "<", 288, 0), 410, 1),
-    (line_of(2, "<", 10, 258), 508, 0),
-    (line_of(2, ">", 20, 255), 612, 1),
-    (line_of(3, ">", 288, 0), 608, 2),
+    (first_job_idle, 0, 0),
+    (first_job_408, 408, 2),
+    (first_job_510, 510, 3),
+    (second_job_410, 410, 1),
+    (second_job_508, 508, 0),
+    (second_job_612, 612, 1),
+    (third_job_608, 608, 2),
   )
 
   game = game_on(line)
@@ -24,7 +28,7 @@ test "a line is worth what its strokes earn" {
 }
 
 test "a line is bad unless the screws go in on exactly its last tick" {
-  expect parse(line_of(1, ">", 0, each(0, 1, 59, 61, 120))) is none
+  expect parse(idle_line(1, each(0, 1, 59, 61, 120))) is none
 
   expect parse(line_of(1, ">", each(277, 279), 0)) is none
 }
@@ -48,7 +52,7 @@ test "strokes are recorded even without breath, but not after the screws" {
   }
 
   job.tick(:left)
-  expect was_winded and of(0, job)?.line() == line_of(1, ">", 278, 0).into_bytes()
+  expect was_winded and of(0, job)?.line() == first_job_510.into_bytes()
 }
 
 test "any game reads back from its line" (number: JobNumber, bursts: Bursts) {

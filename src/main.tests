@@ -3,7 +3,7 @@ import sockets { FakeSignals }
 import system { FakeDisk, FakeEnv, FakeLog, FakeStdin, FakeStdout }
 import unix { FakeTerminal }
 import ./book { file_of }
-import ./playing { line_of }
+import ./known_games { first_job_idle, idle_line }
 
 with Env = FakeEnv.new(),
   Fs, Disk, FileInfo, FileControl = FakeDisk.new(),
@@ -66,9 +66,7 @@ test "Esc with another key within 50 ms does nothing" {
   expect main() == 130 and not Stdout.out.contains("Job 2 of 6")
 }
 
-const honest_game = line_of(1, ">", 0, 60)
-
-fn play_honest_game() {
+fn play_idle_game() {
   run_as_written()
   Stdin.after(1s, "\r ")
   Stdin.after(6s, "q")
@@ -79,31 +77,26 @@ test "the book is the one that --book names, or else the one in HOME" {
   Fs.folders["/home/me"] = true
   (arguments, file) = each((List<Text>(), "/home/me/.lying-bubble"), (["--book", "mine"], "mine"))
   Env.arguments = arguments
-  play_honest_game()
+  play_idle_game()
   expect main() == 0 and not Stdout.out.contains("Not saved")
-  expect Fs.files.size == 1 and Fs.files[file] == file_of([honest_game])
+  expect Fs.files.size == 1 and Fs.files[file] == file_of([first_job_idle])
 }
 
 test "with no --book and no HOME, the game is played but not saved" {
   if each(true, false) { Env.vars["HOME"] = "" }
-  play_honest_game()
+  play_idle_game()
   expect main() == 1 and Stdout.out.contains("Not saved") and Fs.files.is_empty()
   expect Log.lines == ["lying-bubble: Not saved: there's no --book, and HOME isn't set"]
 }
 
 test "a bad line stops the program before it takes the screen" {
-  bad = each(
-    line_of(1, ">", 0, 59),
-    line_of(1, ">", 0, 61),
-    line_of(7, ">", 0, 60),
-    line_of(1, ">", 0, 59) + "x",
-  )
+  bad = each(idle_line(1, 59), idle_line(1, 61), idle_line(7, 60), idle_line(1, 59) + "x")
 
   Env.arguments = ["--book", "games.txt"]
-  Fs.files["games.txt"] = file_of([honest_game, bad])
+  Fs.files["games.txt"] = file_of([first_job_idle, bad])
   expect main() == 1 and Stdout.out.is_empty()
   expect Log.lines.any(line => line.contains("games.txt") and line.contains("line 2 "))
-  expect Fs.files["games.txt"] == file_of([honest_game, bad])
+  expect Fs.files["games.txt"] == file_of([first_job_idle, bad])
 }
 
 test "a book that can't be read stops the program before it takes the screen" {

@@ -65,11 +65,6 @@ pub fn played_out(plan: Plan, bursts: [(Side?, BurstTicks)]) -> Job {
   job
 }
 
-// A line of the book for this job, counting from 1: so many strokes, and then so many idle ticks.
-pub fn line_of(number: Int, key: Str, strokes: Int, idle: Int) -> Text {
-  "{number} {key.repeat(strokes)}{".".repeat(idle)}"
-}
-
 type Offset = Int where -2 <= it <= 2
 
 // Marbles that have stopped close together. Each has a kind, is some columns from the middle of the

@@ -2,9 +2,10 @@
 import server/scenarios { HostProcess, main_host, read_file_bytes, start_command, wait }
 import ./book { file_of }
 import ./game
+import ./known_games { fifth_job_222, first_job_408, idle_line }
 import ./main as program
 import ./plans { JobNumber }
-import ./playing { line_of, played_out }
+import ./playing { played_out }
 import ./view { tick }
 
 // A terminal that's closed sends SIGHUP, and its input ends. Either may be noticed first.
@@ -46,9 +47,6 @@ fn play(window: HostProcess, key: Str, strokes: Int, until_tick: Int) {
     if ticks < strokes { window.type_text(key) }
   }
 }
-
-// Its screws go in on tick 89, and its marbles stop on tick 289.
-const fifth_job_222 = line_of(5, "<", 2, 87)
 
 test "quitting after the screws, paused or not, saves the game and shows no score" with scenarios {
   way = each(WayOut.all)
@@ -98,8 +96,6 @@ test "whatever the game, and however it's left after its screws, it's in the boo
     expect read_file_bytes("book") == line + ['\n']
   })
 }
-
-const first_job_408 = line_of(1, ">", 10, 248)
 
 fn set_folder(exists: Bool) {
   main_host().edit_disk(disk => {
@@ -188,7 +184,7 @@ test "whichever saves fail, and however I quit, my games are in the book or I'm 
       count = plans.all[number].temper.patience
       play(window, "p", strokes: 1, until_tick: count)
       window.type_text("ms")
-      played.push(line_of(number + 1, ">", 0, count))
+      played.push(idle_line(number + 1, count))
       if trouble is none { saved = played }
     }
 

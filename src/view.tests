@@ -5,11 +5,15 @@ import ./book { file_of }
 import ./book_file
 import ./bubble { Side, Tilt }
 import ./job { is_same, potted_in, tilted, with_marbles }
+import ./known_games {
+  fifth_job_222, first_job_408, first_job_510, idle_line, second_job_410, second_job_508,
+  second_job_612, sixth_job_idle, third_job_608,
+}
 import ./lessons
 import ./marble { Kind, Marble, column_of, room_reach }
 import ./plans { JobNumber, Plan }
 import ./playing {
-  Bursts, Pile, Scatter, bubble_column, colors_of, columns_with, line_of, pile_at, scattered,
+  Bursts, Pile, Scatter, bubble_column, colors_of, columns_with, pile_at, scattered,
 }
 
 with Fs, Disk, FileInfo, FileControl = FakeDisk.new(), Log = FakeLog.new()
@@ -522,9 +526,6 @@ test "every marble at rest is seen, on the wood or on the open floor" (
   }
 }
 
-const first_job_408 = line_of(1, ">", 10, 248)
-const third_job_608 = line_of(3, ">", 288, 0)
-
 // Presses a key on every tick until the screws, and returns the score.
 fn Player.hold_down(edit self, key: Str) -> Int {
   while not @job().is_fixed() { @tap(key, times: 1, period: 1) }
@@ -571,16 +572,16 @@ test "the book keeps the games with the most points and the most stars, and the 
   expect player.hold_down(left) == 410
   player.press("r")
   expect player.dash(left, 10) == 508
-  expect Fs.files["book"] == file_of([line_of(2, "<", 10, 258), line_of(2, "<", 288, 0)])
+  expect Fs.files["book"] == file_of([second_job_508, second_job_410])
   player.press("m")
   expect player.best(2) == "★ ☆ ☆ 508"
   player.press("b")
   expect player.wait_for_score() == 508
 
   player.press("m\r")
-  expect player.dash(right, 20) == 612 and Fs.files["book"] == file_of([line_of(2, ">", 20, 255)])
+  expect player.dash(right, 20) == 612 and Fs.files["book"] == file_of([second_job_612])
   player.press("r")
-  expect player.dash(left, 15) == 612 and Fs.files["book"] == file_of([line_of(2, ">", 20, 255)])
+  expect player.dash(left, 15) == 612 and Fs.files["book"] == file_of([second_job_612])
   player.press("v")
   expect player.ticks_to_screws() == 271 and player.job().strokes[0] == :left
 }
@@ -713,7 +714,7 @@ test "each watched stroke has its own arrow, for eight ticks" {
 }
 
 test "the last arrows go away after the screws" {
-  var player = Player.watching(line_of(1, ">", 278, 0))
+  var player = Player.watching(first_job_510)
   expect player.ticks_to_screws() == 278 and player.mark().count("→") == 8
   player.wait(8)
   expect player.mark() == "Replay"
@@ -852,7 +853,7 @@ test "Enter at a practice's score starts the job afresh, and that game counts" {
   expect player.screen() == Player.new().screen()
   expect player.hold_down(right) == 510 and not player.screen().contains("Doesn't count")
   player.press("m")
-  expect player.best(1) == "★ ★ ★ 510" and Fs.files["book"] == file_of([line_of(1, ">", 278, 0)])
+  expect player.best(1) == "★ ★ ★ 510" and Fs.files["book"] == file_of([first_job_510])
 }
 
 test "v replays a practice from the job's first tick, and that doesn't count either" {
@@ -864,7 +865,7 @@ test "v replays a practice from the job's first tick, and that doesn't count eit
 
 test "the key that takes over is the next stroke, and the rest of the recording is dropped" {
   watched = each(0, 4, 277)
-  var player = Player.watching(line_of(1, ">", 278, 0)), expected = Job.new(plans.all[0])
+  var player = Player.watching(first_job_510), expected = Job.new(plans.all[0])
   Fs.files.clear()  // A save would bring it back.
   player.wait(watched)
   _ = player.dash(left, 1)
@@ -953,7 +954,7 @@ test "u goes back no further than the start" {
   }
 
   expect player.hold_down(right) == 510 and player.screen().count("★") == 3
-  expect Fs.files["book"] == file_of([line_of(1, ">", 278, 0)])
+  expect Fs.files["book"] == file_of([first_job_510])
 }
 
 test "each u goes back from where the job stands, and takes the count back with it" {
@@ -966,7 +967,7 @@ test "each u goes back from where the job stands, and takes the count back with 
   }
 
   player.press("p")
-  expect player.ticks_to_screws() == 85 and Fs.files["book"] == file_of([line_of(6, ">", 0, 90)])
+  expect player.ticks_to_screws() == 85 and Fs.files["book"] == file_of([sixth_job_idle])
 }
 
 test "in practice, u goes back no further than r does, and it's still practice" {
@@ -1057,10 +1058,7 @@ test "while marbles roll on after the screws, u goes back only to the tick that 
   expect book_file.load("book").best(0).points == player.job().final_score()?.points()
 }
 
-const fifth_job_222 = line_of(5, "<", 2, 87)
-
-// A player who is this far into a game whose screws go in on tick 89, and whose marbles stop
-// on 289.
+// A player who is this far into the game of fifth_job_222.
 fn Player.in_fifth_job(ticks: Int) -> Player {
   var player = Player.at_job(5)
   player.tap(left, times: 2, period: 1)
@@ -1101,7 +1099,7 @@ test "a game that's left after its screws says so if it isn't saved" {
 }
 
 test "a practice that's left after its screws still doesn't count" {
-  honest = file_of([line_of(5, "<", 0, 70)])
+  honest = file_of([idle_line(5, 70)])
   Fs.files["book"] = honest
   var player = Player.at_menu()
   player.tap(down.repeat(4) + "b", times: 1, period: 10)
@@ -1124,7 +1122,7 @@ test "a job whose tick comes late waits for me, and is then the same game" {
   expect player.screen().contains(waiting) and player.screen().contains(" 20/90 ")
   expect Fs.files.is_empty()
   player.press("p")
-  expect player.ticks_to_screws() == 70 and Fs.files["book"] == file_of([line_of(6, ">", 0, 90)])
+  expect player.ticks_to_screws() == 70 and Fs.files["book"] == file_of([sixth_job_idle])
 }
 
 test "a tick that's a quarter of a second late still comes, and a later one doesn't" {

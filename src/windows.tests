@@ -1,12 +1,8 @@
 // These tests run two copies of the real main at once, on one simulated machine.
 import server/scenarios { read_file_bytes, start_command, wait }
 import ./book { file_of }
+import ./known_games { first_job_idle, second_job_idle, third_job_608 }
 import ./main as program
-import ./playing { line_of }
-
-const first_game = line_of(1, ">", 0, 60)
-const second_game = line_of(2, ">", 0, 70)
-const record = line_of(3, ">", 288, 0)
 
 // The second job takes ten ticks longer, so it starts that much sooner.
 fn score_in_both_windows() {
@@ -32,16 +28,21 @@ fn score_in_both_windows() {
 }
 
 test "two windows that score at the same moment both save" with scenarios {
-  scenarios.run(program.main, autostart: false, files: [("book", file_of([record]))], () => {
+  scenarios.run(program.main, autostart: false, files: [("book", file_of([third_job_608]))], () => {
     simulate(only: [], score_in_both_windows)
-    expect read_file_bytes("book") == file_of([first_game, second_game, record])
+    expect read_file_bytes("book") == file_of([first_job_idle, second_job_idle, third_job_608])
   })
 }
 
 test "a kill, a power cut or a failing disk leaves a whole book with its record" with scenarios {
-  scenarios.run(program.main, autostart: false, files: [("book", file_of([record]))], () => {
+  scenarios.run(program.main, autostart: false, files: [("book", file_of([third_job_608]))], () => {
     simulate(score_in_both_windows)
-    added: List<List<Text>> = [[], [first_game], [second_game], [first_game, second_game]]
-    expect added.any(lines => read_file_bytes("book") == file_of(lines + [record]))
+    added: List<List<Text>> = [
+      [],
+      [first_job_idle],
+      [second_job_idle],
+      [first_job_idle, second_job_idle],
+    ]
+    expect added.any(lines => read_file_bytes("book") == file_of(lines + [third_job_608]))
   })
 }
