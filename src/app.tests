@@ -1,6 +1,7 @@
 import ./book { Best }
 import ./game { made_up }
 import ./job { is_same, stepped_back }
+import ./playing { hovering_stroke }
 
 // Plays the selected job by hovering at `place` for a while, and then at the center.
 fn App.play(edit self, place: Int, ticks: Int) -> Best {
@@ -12,7 +13,8 @@ fn App.play(edit self, place: Int, ticks: Int) -> Best {
       return Best { points: score.points(), stars: score.stars().count(is_earned => is_earned) }
     }
 
-    if current.bubble.position < (if played < ticks { place } else { 0 }) - 40 { @swim(:right) }
+    target = if played < ticks { place } else { 0 }
+    if hovering_stroke(current.bubble, target) is some(side) { @swim(side) }
     @tick()
     played += 1
   }

@@ -1,3 +1,5 @@
+import ./playing { hovering_stroke }
+
 fn drift(take bubble: Bubble, tilt: Tilt, ticks: Int) -> Bubble {
   for _ in 0..ticks { bubble = bubble.after(tilt, none) }
   bubble
@@ -7,9 +9,9 @@ fn drift(take bubble: Bubble, tilt: Tilt, ticks: Int) -> Bubble {
 fn strokes_to_hold(tilt: Tilt) -> Int {
   var bubble = Bubble.new(), strokes = 0
   for _ in 0..100 {
-    is_slipping = bubble.position < -40
-    if is_slipping { strokes += 1 }
-    bubble = bubble.after(tilt, if is_slipping { :right } else { none })
+    stroke = hovering_stroke(bubble, 0)
+    if stroke is not none { strokes += 1 }
+    bubble = bubble.after(tilt, stroke)
   }
 
   strokes

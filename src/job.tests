@@ -2,7 +2,7 @@ import ./carpenter { Temper, thinks_alike }
 import ./lessons
 import ./marble { Cup, Room, resting }
 import ./plans { JobNumber }
-import ./playing { Bursts, wild_game }
+import ./playing { Bursts, hovering_stroke, wild_game }
 
 const trusting = Plan {
   title: "",
@@ -13,11 +13,8 @@ const trusting = Plan {
   dare: 400,
 }
 
-// Taps whenever the bubble is on the wrong side of `place`.
-fn Job.hold(edit self, place: Int, ticks: Int) {
-  for _ in 0..ticks {
-    @tick(if @bubble.position < place - 40 { :right } else { none })
-  }
+fn Job.hover(edit self, place: Int, ticks: Int) {
+  for _ in 0..ticks { @tick(hovering_stroke(@bubble, place)) }
 }
 
 // For other modules' tests, which can't set a job's slope themselves.
@@ -43,26 +40,26 @@ test "an honest bubble gets a level shelf, after exactly the ticks he asked for"
 
 test "a lie that's held gets a crooked shelf, and the truth comes out too late" {
   var job = Job.new(trusting)
-  job.hold(300, 70)
-  job.hold(0, 80)
+  job.hover(300, 70)
+  job.hover(0, 80)
   expect job.is_fixed() and job.tilt > 500 and job.carpenter.caution == 0
 
   tilt = job.tilt
-  job.hold(300, 100)
+  job.hover(300, 100)
   expect job.tilt == tilt and job.bubble.position < -400
 }
 
 test "a lie that's dropped is corrected" {
   var job = Job.new(trusting)
-  job.hold(300, 70)
+  job.hover(300, 70)
   for _ in 0..1000 { job.tick(none) }
   expect job.is_fixed() and job.tilt.abs() < 200
 }
 
 test "marbles roll on after the screws, while the bubble floats the other way" {
   var job = Job.new(trusting)
-  job.hold(300, 50)
-  while not job.is_fixed() { job.hold(0, 1) }
+  job.hover(300, 50)
+  while not job.is_fixed() { job.hover(0, 1) }
   expect job.marbles[0].place is :rolling(_, speed) and speed > 0
   for _ in 0..200 { job.tick(:left) }
   expect job.marbles.all(one => one.place is :potted(_, _)) and job.bubble.position < 0
@@ -83,20 +80,20 @@ test "he does the same in any room, given the same strokes" (strokes: List<Side?
 test "the score waits for the last marble, and then never changes" {
   var job = Job.new(trusting)
   expect job.final_score() is none
-  job.hold(300, 50)
-  while not job.is_fixed() { job.hold(0, 1) }
+  job.hover(300, 50)
+  while not job.is_fixed() { job.hover(0, 1) }
   expect job.final_score() is none
   for _ in 0..200 { job.tick(none) }
   final = job.final_score()
   expect final?.potted == 2 and final?.matched == 1
-  job.hold(300, 200)
+  job.hover(300, 200)
   expect job.final_score() == final
 }
 
 test "a marble that's left on the shelf doesn't hold up the score" {
   var job = Job.new(Plan { ..trusting, marbles: [resting(:clay, 0), resting(:steel, 0)] })
-  job.hold(300, 35)
-  while job.final_score() is none { job.hold(0, 1) }
+  job.hover(300, 35)
+  while job.final_score() is none { job.hover(0, 1) }
   expect job.marbles[0] == resting(:clay, 0) and job.marbles[1].place is :potted(_, _)
   expect job.final_score()?.potted == 1
 }
@@ -147,7 +144,7 @@ test "the brackets stop the shelf at 15 degrees" {
 
 test "his late corrections go on into the start of a count" {
   var job = Job.new(trusting)
-  job.hold(300, 50)
+  job.hover(300, 50)
   while job.carpenter.streak == 0 { job.tick(none) }
   tilt = job.tilt
   job.tick(none)

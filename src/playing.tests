@@ -1,11 +1,19 @@
-// What several modules' tests share: a scripted player, and ways to read a screen.
+// What several modules' tests share: scripted players, generated marbles and ways to read a screen.
 import extra/tui { Color, Run }
-import ./bubble { Side }
+import ./bubble { Bubble, Side }
 import ./job { Job }
 import ./marble { Flight, Kind, Marble, Place, Room, per_column, per_row, room_reach, shelf_reach }
 import ./plans { Plan }
 
-// A place in the vial, and how many ticks to hover there.
+// A stroke moves the bubble this far in its first tick, so a smaller gap isn't worth one.
+const hover_slack = 40
+
+// The stroke that keeps a bubble hovering at this place in the vial, against a pull to the left.
+pub fn hovering_stroke(bubble: Bubble, place: Int) -> Side? {
+  if bubble.position < place - hover_slack { :right } else { none }
+}
+
+// A place in the vial, and how many ticks to steer for it.
 pub type Leg = (Int, Int)
 
 // Plays as a finger could, with under seven taps a second, and shows `see` the job at each tick.
@@ -84,7 +92,7 @@ pub fn pile_at(middle: Int, pile: Pile, room: Room) -> List<Marble> {
   marbles
 }
 
-type Column = Int where -room_reach <= it <= room_reach
+pub type Column = Int where -room_reach <= it <= room_reach
 type Row = Int where -2 <= it <= 8
 
 // Marbles anywhere in the room. Each has a kind and a column, is some rows below the shelf or else

@@ -1,7 +1,7 @@
 import ./bubble { max_tilt }
 import ./job { tilted }
 import ./marble { Place, Room, resting, room_reach }
-import ./plans { Plan }
+import ./plans { JobNumber, Plan }
 import ./playing { Pile, can_lie_at, colors_of, columns_with, pile_at, steer, wild_game }
 
 const any_marble = "●○◉"
@@ -160,8 +160,6 @@ fn model_columns(true_columns: [Int], is_spilled: Bool, room: Room) -> List<Int>
 
   drawn
 }
-
-type JobNumber = Int where 0 <= it < plans.all.size
 
 test "marbles at rest are drawn where the model puts them" (
   number: JobNumber,

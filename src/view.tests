@@ -13,7 +13,8 @@ import ./lessons
 import ./marble { Kind, Marble, column_of, room_reach }
 import ./plans { JobNumber, Plan }
 import ./playing {
-  Bursts, Pile, Scatter, bubble_column, colors_of, columns_with, pile_at, scattered,
+  Bursts, Column, Pile, Scatter, bubble_column, colors_of, columns_with, hovering_stroke, pile_at,
+  scattered,
 }
 
 with Fs, Disk, FileInfo, FileControl = FakeDisk.new(), Log = FakeLog.new()
@@ -111,10 +112,9 @@ test "a dash surprises him, and the screen shows the longer count" {
   expect screen.contains("Eh?!") and screen.contains("Caution 1") and screen.contains(" 0/70 ")
 }
 
-// Taps whenever the bubble is to the left of `place`.
-fn Player.hold(edit self, place: Int, ticks: Int) {
+fn Player.hover(edit self, place: Int, ticks: Int) {
   for _ in 0..ticks {
-    if @job().bubble.position < place - 40 { @press(right) }
+    if hovering_stroke(@job().bubble, place) == :right { @press(right) }
     @wait(1)
   }
 }
@@ -122,23 +122,23 @@ fn Player.hold(edit self, place: Int, ticks: Int) {
 test "a lie tilts the shelf on the screen, and the marbles end up in the cup" {
   var player = Player.new()
   expect player.screen().contains("█".repeat(37)) and player.screen().lines()[18].is_blank()
-  player.hold(300, 55)
+  player.hover(300, 55)
   expect player.screen().contains("↘") and player.screen().contains("╰▲╯")
   expect player.screen().lines()[18].contains("▾")
-  player.hold(0, 200)
+  player.hover(0, 200)
   expect player.screen().contains("▐   ○ ○   ▌")
 }
 
 test "Enter skips to the score that waiting gives, but only after the screws" {
   var skipper = Player.new(), waiter = Player.new()
-  skipper.hold(300, 45)
-  waiter.hold(300, 45)
+  skipper.hover(300, 45)
+  waiter.hover(300, 45)
   skipper.press("\r")
   expect skipper.screen() == waiter.screen()
-  while not skipper.job().is_fixed() { skipper.hold(0, 1) }
+  while not skipper.job().is_fixed() { skipper.hover(0, 1) }
   expect not skipper.screen().contains("Score")
   skipper.press("\r")
-  waiter.hold(0, 400)
+  waiter.hover(0, 400)
   expect skipper.screen().contains("★ 2 of 2 potted                    200")
   expect skipper.job().final_score() == waiter.job().final_score()
 }
@@ -146,7 +146,7 @@ test "Enter skips to the score that waiting gives, but only after the screws" {
 test "r starts the job again" {
   var player = Player.new()
   fresh = player.screen()
-  player.hold(300, 55)
+  player.hover(300, 55)
   player.press("r")
   player.wait(5)
   expect player.screen() == fresh
@@ -154,7 +154,7 @@ test "r starts the job again" {
 
 test "a pause stops time, and either a stroke or the same key ends it" {
   var player = Player.new()
-  player.hold(300, 40)
+  player.hover(300, 40)
   player.press("p")
   paused = player.screen()
   player.wait(50)
@@ -187,14 +187,14 @@ test "Enter goes from a score to the next job, and from the last one to the menu
 
 test "the menu keeps the best score, which a worse or abandoned try doesn't change" {
   var player = Player.new()
-  player.hold(300, 55)
-  player.hold(0, 200)
+  player.hover(300, 55)
+  player.hover(0, 200)
   points = player.job().final_score()?.points() else panic("the job isn't over")
   player.press("r ")
   player.wait(60)
   expect player.job().final_score()?.points() == 0
   player.press("r")
-  player.hold(300, 55)
+  player.hover(300, 55)
   player.press("m")
   expect points > 400 and player.screen().contains("★ ★ ★     {points}")
   expect player.screen().contains("Total {points}")
@@ -214,7 +214,7 @@ test "any keys, at any pace, leave a screen that can be drawn" (choices: Choices
 
 test "a terminal that's too small pauses the job, until the player is back" {
   var player = Player.new()
-  player.hold(300, 40)
+  player.hover(300, 40)
   tilt = player.job().tilt
   player.session.resize(each((79, 24), (80, 23)))
   expect player.screen().contains("at least 80 by 24")  // A resize is drawn at once.
@@ -275,8 +275,8 @@ test "after several surprises, the screws go in at the count that the screen sho
 
 test "the score on the screen has the slope that the shelf was left at" {
   var player = Player.new()
-  player.hold(300, 30)
-  player.hold(0, 250)
+  player.hover(300, 30)
+  player.hover(0, 250)
   tenths = player.job().tilt / 10
   expect 10 < tenths < 40
 
@@ -291,8 +291,8 @@ test "the menu shows each best score beside its own job, and adds them up" {
   for (keys, ticks) in [(down, 60), (up, 30)] {
     player.press(keys)
     player.press("\r")
-    player.hold(300, ticks)
-    player.hold(0, 300)
+    player.hover(300, ticks)
+    player.hover(0, 300)
     player.press("m")
   }
 
@@ -363,9 +363,9 @@ test "a tick is a twentieth of a second, however many keys are pressed" {
 test "the line under the room gives the job's hint, until the screws are in" {
   var player = Player.new()
   expect player.screen().lines()[22].trim() == plans.all[0].hint
-  player.hold(300, 45)
+  player.hover(300, 45)
   expect not player.screen().contains("Waiting for you")
-  while not player.job().is_fixed() { player.hold(0, 1) }
+  while not player.job().is_fixed() { player.hover(0, 1) }
   expect player.screen().lines()[22].trim() == "The screws are in. Enter skips to the score."
 }
 
@@ -479,7 +479,6 @@ test "each ▾ has the color of its own kind's marbles and cup, and not the othe
   }
 }
 
-type Column = Int where -room_reach <= it <= room_reach
 type Phase = playing | paused | scored
 
 fn screen_at(phase: Phase, plan: Plan, tilt: Tilt) -> Text {
@@ -557,8 +556,8 @@ test "a game is saved by the time its score shows, without its pauses, and is th
 
 test "a game is saved when Enter skips to its score, and just once" {
   var player = Player.new()
-  player.hold(300, 45)
-  while not player.job().is_fixed() { player.hold(0, 1) }
+  player.hover(300, 45)
+  while not player.job().is_fixed() { player.hover(0, 1) }
   expect Fs.files.is_empty()
   player.press("\r")
   expect book_file.load("book").best(0).points == player.job().final_score()?.points()
@@ -722,9 +721,9 @@ test "the last arrows go away after the screws" {
 
 test "v does nothing before the score" {
   var player = Player.new()
-  player.hold(300, 45)
+  player.hover(300, 45)
   if each(true, false) {
-    while not player.job().is_fixed() { player.hold(0, 1) }
+    while not player.job().is_fixed() { player.hover(0, 1) }
   }
 
   before = player.screen()
@@ -772,8 +771,8 @@ test "a small terminal pauses a replay, and m leaves it" {
 test "Enter skips to a replay's score once the screws are in, and then starts my own game" {
   var player = Player.new()
   fresh = player.screen()
-  player.hold(300, 45)
-  while not player.job().is_fixed() { player.hold(0, 1) }
+  player.hover(300, 45)
+  while not player.job().is_fixed() { player.hover(0, 1) }
   points = player.wait_for_score()
   player.press("v\r")
   expect player.ticks_to_screws() > 45 and not player.screen().contains("Score")
@@ -1048,8 +1047,8 @@ test "u brings back a marble that has been spilled" {
 
 test "while marbles roll on after the screws, u goes back only to the tick that drove them" {
   var player = Player.new()
-  player.hold(300, 45)
-  while not player.job().is_fixed() { player.hold(0, 1) }
+  player.hover(300, 45)
+  while not player.job().is_fixed() { player.hover(0, 1) }
   just_fixed = player.screen_if_paused()
   player.wait(each(0, 1, 3))
   player.tap("u", times: 2, period: 5)
