@@ -2,10 +2,17 @@ import ./known_games {
   first_job_408, first_job_510, first_job_idle, idle_line, line_of, second_job_410, second_job_508,
   second_job_612, third_job_608,
 }
-import ./playing { Bursts, played_out }
+import ./playing { Bursts, play_out, strokes_of }
 
 // The game on a line that's known to be good.
 pub fn game_on(line: Str) -> Game { parse(line) else panic("the line is bad") }
+
+// The game that begins with these strokes, and has no others.
+pub fn game_with(number: JobNumber, strokes: [Side?]) -> Game {
+  var job = Job.new(plans.all[number])
+  play_out(edit job, strokes, _ => {})
+  of(number, job) else panic("it has no score")
+}
 
 // A game with a score that no strokes need earn. `label` tells it from others with that score.
 pub fn made_up(number: JobNumber, points: Size, stars: Size, label: Size = 0) -> Game {
@@ -56,6 +63,6 @@ test "strokes are recorded even without breath, but not after the screws" {
 }
 
 test "any game reads back from its line" (number: JobNumber, bursts: Bursts) {
-  game = of(number, played_out(plans.all[number], bursts)) else panic("it has no score")
+  game = game_with(number, strokes_of(bursts))
   expect parse(game.line()) == game
 }

@@ -2,7 +2,7 @@ import ./carpenter { Temper, thinks_alike }
 import ./lessons
 import ./marble { Cup, Room, resting }
 import ./plans { JobNumber }
-import ./playing { Bursts, hovering_stroke, wild_game }
+import ./playing { Bursts, hovering_stroke, moments_of, strokes_of, wild_game }
 
 const trusting = Plan {
   title: "",
@@ -151,17 +151,6 @@ test "his late corrections go on into the start of a count" {
   expect job.carpenter.streak == 2 and job.tilt > tilt
 }
 
-// Every moment of a game that has these strokes, and is then left alone until its score.
-fn moments_of(plan: Plan, strokes: [Side?]) -> List<Job> {
-  var job = Job.new(plan), moments: List<Job> = [job]
-  while job.final_score() is none {
-    job.tick(job.next_stroke_in(strokes))
-    moments.push(job)
-  }
-
-  moments
-}
-
 pub fn potted_in(job: Job) -> Int { job.marbles.count(one => one.place is :potted(_, _)) }
 
 // A slow model of taking ticks back. It has every moment so far, and steps back through them.
@@ -194,6 +183,5 @@ test "any number of ticks is taken back as the model has it" (
   bursts: Bursts,
   ticks: u8,
 ) {
-  strokes = bursts.flat_map(((stroke, count)) => List.filled(count, stroke))
-  check_taking_back(moments_of(plans.all[number], strokes), ticks)
+  check_taking_back(moments_of(plans.all[number], strokes_of(bursts)), ticks)
 }

@@ -37,40 +37,37 @@ pub fn steer(edit job: Job, legs: [Leg], see: fn(Job)) {
   }
 }
 
-// A wild game, tick by tick from its start to its score. It tilts the shelf steeply both ways,
-// surprises the carpenter again and again, and winds the bubble.
-pub fn wild_game(plan: Plan) -> List<Job> {
+// Plays these strokes, which count from the job's first tick, and then leaves the job alone until
+// its score. It shows `see` the job at each tick.
+pub fn play_out(edit job: Job, strokes: [Side?], see: fn(Job)) {
+  while job.ticks < strokes.size or job.final_score() is none {
+    job.tick(job.next_stroke_in(strokes))
+    see(job)
+  }
+}
+
+// Every moment of the game that has these strokes, from its start to its score.
+pub fn moments_of(plan: Plan, strokes: [Side?]) -> List<Job> {
   var job = Job.new(plan), moments: List<Job> = [job]
-  for side in [Side.left, :right, :left] {
-    for _ in 0..9 {
-      job.tick(side)
-      moments.push(job)
-    }
-  }
-
-  steer(edit job, [(900, 150), (-900, 150), (0, 40)], moment => moments.push(moment))
-  while job.final_score() is none {
-    job.tick(none)
-    moments.push(job)
-  }
-
+  play_out(edit job, strokes, moment => moments.push(moment))
   moments
+}
+
+// The moments of a game that tilts the shelf steeply both ways, surprises the carpenter again and
+// again, and winds the bubble.
+pub fn wild_game(plan: Plan) -> List<Job> {
+  var job = Job.new(plan)
+  for stroke in strokes_of([(:left, 9), (:right, 9), (:left, 9)]) { job.tick(stroke) }
+  steer(edit job, [(900, 150), (-900, 150), (0, 40)], _ => {})
+  moments_of(plan, job.strokes)
 }
 
 // Each is a stroke, or the lack of one, that's repeated for some ticks.
 pub type Bursts = List<(Side?, BurstTicks)> where it.size <= 12
 type BurstTicks = Int where 1 <= it <= 30
 
-// A job that's played with these strokes, and then left alone until its score.
-pub fn played_out(plan: Plan, bursts: [(Side?, BurstTicks)]) -> Job {
-  var job = Job.new(plan)
-  for (stroke, ticks) in bursts {
-    for _ in 0..ticks { job.tick(stroke) }
-  }
-
-  while job.final_score() is none { job.tick(none) }
-
-  job
+pub fn strokes_of(bursts: [(Side?, BurstTicks)]) -> List<Side?> {
+  bursts.flat_map(((stroke, ticks)) => List.filled(ticks, stroke))
 }
 
 type Offset = Int where -2 <= it <= 2

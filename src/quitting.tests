@@ -1,11 +1,11 @@
 // These tests end the real main in each way that a player can, on a simulated machine.
 import server/scenarios { HostProcess, main_host, read_file_bytes, start_command, wait }
 import ./book { file_of }
-import ./game
+import ./game { game_with }
 import ./known_games { fifth_job_222, first_job_408, idle_line }
 import ./main as program
 import ./plans { JobNumber }
-import ./playing { played_out }
+import ./playing { strokes_of }
 import ./view { tick }
 
 // A terminal that's closed sends SIGHUP, and its input ends. Either may be noticed first.
@@ -77,12 +77,11 @@ test "whatever the game, and however it's left after its screws, it's in the boo
   leaving: Leaving,
 ) with scenarios {
   set_time_limit(120s)
-  ended = played_out(plans.all[number], [(if is_left { :left } else { :right }, strokes)])
-  line = game.of(number, ended)?.line() else panic("it has no score")
+  played = game_with(number, strokes_of([(if is_left { :left } else { :right }, strokes)]))
   scenarios.run(program.main, autostart: false, () => {
     window = open_window("--book book")
     window.type_text("s".repeat(number))
-    play(window, if is_left { "a" } else { "d" }, strokes, until_tick: ended.strokes.size + later)
+    play(window, if is_left { "a" } else { "d" }, strokes, until_tick: played.strokes.size + later)
     if is_paused { window.type_text("p") }
     match leaving {
       :m => window.type_text("m")
@@ -93,7 +92,7 @@ test "whatever the game, and however it's left after its screws, it's in the boo
 
     wait(1s)
     if window.exit_code() is none { window.signal(:kill) }
-    expect read_file_bytes("book") == line + ['\n']
+    expect read_file_bytes("book") == played.line() + ['\n']
   })
 }
 

@@ -2,7 +2,7 @@ import ./bubble { max_tilt }
 import ./job { tilted }
 import ./marble { Place, Room, resting, room_reach }
 import ./plans { JobNumber, Plan }
-import ./playing { Pile, can_lie_at, colors_of, columns_with, pile_at, steer, wild_game }
+import ./playing { Pile, can_lie_at, colors_of, columns_with, pile_at, play_out, steer, wild_game }
 
 const any_marble = "●○◉"
 
@@ -200,7 +200,7 @@ test "once the slope is fixed, ▾ is over the place where the marble comes down
   }
 
   aims = columns_with(rows_of(job)[rim_row - 1], "▾")
-  while job.final_score() is none { job.tick(none) }
+  play_out(edit job, [], _ => {})
 
   (:potted(x, _) | :spilled(x)) = job.marbles[0].place else panic("it stayed on the shelf")
   expect x * sign > 0 and aims == [middle_column + column_of(x)]

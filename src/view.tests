@@ -14,7 +14,7 @@ import ./marble { Kind, Marble, column_of, room_reach }
 import ./plans { JobNumber, Plan }
 import ./playing {
   Bursts, Column, Pile, Scatter, bubble_column, colors_of, columns_with, hovering_stroke, pile_at,
-  scattered,
+  play_out, scattered,
 }
 
 with Fs, Disk, FileInfo, FileControl = FakeDisk.new(), Log = FakeLog.new()
@@ -484,7 +484,9 @@ type Phase = playing | paused | scored
 fn screen_at(phase: Phase, plan: Plan, tilt: Tilt) -> Text {
   var current = Job.new(plan), app = App.new(), frame = Frame.new((80, 24))
   if phase == :playing { app.toggle_pause() }
-  while phase == :scored and current.final_score() is none { current.tick(none) }
+  if phase == :scored {
+    play_out(edit current, [], _ => {})
+  }
 
   // Every marble holds on a slope of a degree, as it has to for a score.
   draw_job(edit frame, tilted(current, if phase == :scored { tilt / 15 } else { tilt }), app)
