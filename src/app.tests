@@ -3,6 +3,9 @@ import ./game { made_up }
 import ./job { is_same, stepped_back }
 import ./playing { hovering_stroke }
 
+// For other modules' tests, which can't choose the job's state themselves.
+pub fn with_job(app: App, job: Job) -> App { App { ..app, job } }
+
 // Plays the selected job by hovering at `place` for a while, and then at the center.
 fn App.play(edit self, place: Int, ticks: Int) -> Best {
   @start()

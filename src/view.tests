@@ -1,6 +1,7 @@
 // A Session runs the view with no terminal.
 import system { FakeDisk, FakeLog }
 import extra/tui { Color }
+import ./app { with_job }
 import ./book { file_of }
 import ./book_file
 import ./bubble { Side, Tilt }
@@ -479,18 +480,33 @@ test "each ▾ has the color of its own kind's marbles and cup, and not the othe
   }
 }
 
+// The ways for a job to be running, with the keys that start each from the menu.
+table Playing | keys: Str {
+  own         | "\rp"
+  lesson      | "l"
+  practice    | "ld"
+}
+
+// A player whose job is running and is in this state, which no strokes need lead to.
+fn Player.posed(how: Playing, current: Job) -> Player {
+  var player = Player.at_menu()
+  player.press(how.keys)
+  player.app = with_job(player.app, current)
+  player
+}
+
 type Phase = playing | paused | scored
 
 fn screen_at(phase: Phase, plan: Plan, tilt: Tilt) -> Text {
-  var current = Job.new(plan), app = App.new(), frame = Frame.new((80, 24))
-  if phase == :playing { app.toggle_pause() }
+  var current = Job.new(plan)
   if phase == :scored {
     play_out(edit current, [], _ => {})
   }
 
   // Every marble holds on a slope of a degree, as it has to for a score.
-  draw_job(edit frame, tilted(current, if phase == :scored { tilt / 15 } else { tilt }), app)
-  frame.text()
+  var player = Player.posed(:own, tilted(current, if phase == :scored { tilt / 15 } else { tilt }))
+  if phase != :playing { player.press("p") }
+  player.screen()
 }
 
 // This goes by the whole screen, so it also catches a message that's drawn over a marble.
@@ -1129,7 +1145,7 @@ test "a job whose tick comes late waits for me, and is then the same game" {
 test "a tick that's a quarter of a second late still comes, and a later one doesn't" {
   (lateness, ticks) = each((250ms, 21), (251ms, 20))
   var player = Player.at_menu()
-  player.tap(each("\rp", "l", "ld"), times: 1, period: 20)
+  player.tap(each(Playing.all).keys, times: 1, period: 20)
   player.stall(tick + lateness)
   _ = player.screen()
   expect player.job().ticks == ticks and player.app.is_running == (ticks == 21)
@@ -1165,7 +1181,7 @@ test "whatever the delays and the keys, a job pauses exactly when its next tick 
   stalls: Stalls,
 ) {
   var player = if start == :after_screws { Player.in_fifth_job(90) } else { Player.at_menu() }
-  player.press(["\rp", "l", "ld", ""][Int(start)])
+  if Playing.from_name(start.name) is some(how) { player.press(how.keys) }
 
   // The model is whether the job is running, and the time since it last ticked or began to run.
   var is_running = true, since = 0
@@ -1226,7 +1242,6 @@ test "my own game's pause doesn't hide a falling marble, or the hint" {
 }
 
 type Ticks = Int where 0 <= it <= 100
-type Playing = own | lesson | practice
 
 // Each marble and ▾ on the screen, with its row, its column and its color.
 fn sights_in(frame: Frame) -> List<(Int, Int, Char, Color)> {
@@ -1248,18 +1263,15 @@ test "wherever the marbles are, a pause hides none of them, no ▾ and none of t
   ticks: Ticks,
   how: Playing,
 ) {
-  var app = App.new(), current = Job.new(plans.all[number])
+  var current = Job.new(plans.all[number])
   for _ in 0..ticks { current.tick(none) }
-  if how != :own { app.watch_lesson() }
-  if how == :practice { app.swim(:left) }
-  if how == :own { app.toggle_pause() }
-
   current = tilted(with_marbles(current, scattered(scatter)), tilt)
   if current.final_score() is not none { return }
-  var running = Frame.new((80, 24)), paused = Frame.new((80, 24))
-  draw_job(edit running, current, app)
-  app.pause()
-  draw_job(edit paused, current, app)
+
+  var player = Player.posed(how, current)
+  running = player.frame()
+  player.press("p")
+  paused = player.frame()
   expect sights_in(paused) == sights_in(running)
 
   (before, after) = (running.text(), paused.text())
@@ -1324,11 +1336,11 @@ test "in play and in a pause, each kind has a ▾ wherever it will land, unless 
     marbles += twins.map(kind => Marble { ..one, kind })
   }
 
-  var app = App.new(), frame = Frame.new((80, 24))
-  if not is_paused { app.toggle_pause() }
   current = tilted(with_marbles(Job.new(plans.all[number]), marbles), tilt)
-  draw_job(edit frame, current, app)
+  var player = Player.posed(:own, current)
+  if is_paused { player.press("p") }
 
+  frame = player.frame()
   screen = frame.text()
   landings = marbles.map(one => (one.kind, model_landing(one, current)))
   var expected = List<(Str, Int, Int)>()
