@@ -104,11 +104,7 @@ test "the screws go in at the tick that the screen says" {
 
 test "a dash surprises him, and the screen shows the longer count" {
   var player = Player.new()
-  for _ in 0..8 {
-    player.press(right)
-    player.wait(1)
-  }
-
+  player.tap(right, times: 8, period: 1)
   screen = player.screen()
   expect screen.contains("Eh?!") and screen.contains("Caution 1") and screen.contains(" 0/70 ")
 }
@@ -118,6 +114,12 @@ fn Player.hover(edit self, place: Int, ticks: Int) {
     if hovering_stroke(@job().bubble, place) == :right { @press(right) }
     @wait(1)
   }
+}
+
+// Lies for long enough to set the first job's marbles rolling, and stops as the screws go in.
+fn Player.lie_until_screws(edit self) {
+  @hover(300, 45)
+  while not @job().is_fixed() { @hover(0, 1) }
 }
 
 test "a lie tilts the shelf on the screen, and the marbles end up in the cup" {
@@ -248,19 +250,11 @@ test "holding a key down winds the bubble, and spills the marbles on the wrong s
 test "after several surprises, the screws go in at the count that the screen shows" {
   var player = Player.new(), run = 0
   for key in [right, left, right, left] {
-    for _ in 0..8 {
-      player.press(key)
-      player.wait(1)
-    }
-
+    player.tap(key, times: 8, period: 1)
     player.wait(25)
   }
 
-  for _ in 0..8 {
-    player.press(right)
-    player.wait(1)
-  }
-
+  player.tap(right, times: 8, period: 1)
   loop {
     player.wait(1)
     screen = player.screen()
@@ -395,6 +389,8 @@ fn Player.at_job(number: Int) -> Player {
 
 // Taps a key this many times, on the next tick and then once in every `period` ticks.
 fn Player.tap(edit self, key: Str, times: Int, period: Int) {
+  require not key.is_empty()
+
   for _ in 0..times {
     @press(key)
     @wait(period)
@@ -574,8 +570,7 @@ test "a game is saved by the time its score shows, without its pauses, and is th
 
 test "a game is saved when Enter skips to its score, and just once" {
   var player = Player.new()
-  player.hover(300, 45)
-  while not player.job().is_fixed() { player.hover(0, 1) }
+  player.lie_until_screws()
   expect Fs.files.is_empty()
   player.press("\r")
   expect book_file.load("book").best(0).points == player.job().final_score()?.points()
@@ -789,8 +784,7 @@ test "a small terminal pauses a replay, and m leaves it" {
 test "Enter skips to a replay's score once the screws are in, and then starts my own game" {
   var player = Player.new()
   fresh = player.screen()
-  player.hover(300, 45)
-  while not player.job().is_fixed() { player.hover(0, 1) }
+  player.lie_until_screws()
   points = player.wait_for_score()
   player.press("v\r")
   expect player.ticks_to_screws() > 45 and not player.screen().contains("Score")
@@ -1065,8 +1059,7 @@ test "u brings back a marble that has been spilled" {
 
 test "while marbles roll on after the screws, u goes back only to the tick that drove them" {
   var player = Player.new()
-  player.hover(300, 45)
-  while not player.job().is_fixed() { player.hover(0, 1) }
+  player.lie_until_screws()
   just_fixed = player.screen_if_paused()
   player.wait(each(0, 1, 3))
   player.tap("u", times: 2, period: 5)
@@ -1086,7 +1079,7 @@ fn Player.in_fifth_job(ticks: Int) -> Player {
 test "m, Esc and r after the screws, paused or not, save the game and show no score" {
   key = each("m", escape, "r")
   var player = Player.in_fifth_job(ticks: 100)
-  player.press(each("", "p"))
+  if each(false, true) { player.press("p") }
   player.press(key)
   expect Fs.files.get("book") == file_of([fifth_job_222])
   if key == "r" {
@@ -1151,13 +1144,22 @@ test "a tick that's a quarter of a second late still comes, and a later one does
   expect player.job().ticks == ticks and player.app.is_running == (ticks == 21)
 }
 
+type Idling = pause | undo | menu | score
+
 test "time in a pause, after u, in the menu or at a score isn't lateness" {
-  (before, ticks, after) = each(("p", 1, "p"), ("u", 0, "p"), ("m", 0, "l"), ("", 70, "v"))
+  (idling, resuming_key) =
+    each((Idling.pause, "p"), (Idling.undo, "p"), (Idling.menu, "l"), (Idling.score, "v"))
   var player = Player.at_job(6)
   player.tap("p", times: 1, period: 20)
-  player.tap(before, times: 1, period: ticks)
+  match idling {
+    :pause => player.tap("p", times: 1, period: 1)
+    :undo => player.press("u")
+    :menu => player.press("m")
+    :score => player.wait(70)
+  }
+
   player.stall(10s)
-  player.press(after)
+  player.press(resuming_key)
   player.wait(400)
   expect player.screen().contains("Score")
 }
@@ -1233,7 +1235,11 @@ test "a lesson's pause doesn't hide a falling marble" {
 test "my own game's pause doesn't hide a falling marble, or the hint" {
   var player = Player.at_job(3)
   for stroke in lessons.of(2).strokes[..120] {
-    player.tap(if stroke == :left { left } else if stroke == :right { right } else { "" }, 1, 1)
+    if stroke is some(side) {
+      player.press(if side == :left { left } else { right })
+    }
+
+    player.wait(1)
   }
 
   player.press("p")
