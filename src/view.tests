@@ -1,7 +1,5 @@
 // A Session runs the view with no terminal.
 import system { FakeDisk, FakeLog }
-import extra/tui { Color }
-import ./app { with_job }
 import ./book { file_of }
 import ./book_file
 import ./bubble { Side, Tilt }
@@ -17,56 +15,11 @@ import ./playing {
   Bursts, Column, Pile, Scatter, bubble_column, colors_of, columns_with, hovering_stroke, pile_at,
   play_out, scattered,
 }
+import ./view/player {
+  Player, Playing, aims_in, down, escape, left, mark_row, right, sights_in, up, waiting, watch_on,
+}
 
 with Fs, Disk, FileInfo, FileControl = FakeDisk.new(), Log = FakeLog.new()
-
-const up = "\x1b[A"
-const down = "\x1b[B"
-const left = "\x1b[D"
-const right = "\x1b[C"
-const escape = "\x1b"
-
-type Player { app: App, session: ui.Session, now: Moment = Moment.epoch() }
-
-// A player who has just started the program. All of a test's players share one book.
-fn Player.at_menu() -> Player {
-  var player = Player { app: App.new(book_file.load("book")), session: ui.Session.new((80, 24)) }
-  _ = player.screen()
-  player
-}
-
-// A player who has opened the first job.
-fn Player.new() -> Player {
-  var player = Player.at_menu()
-  player.press("\r")
-  player
-}
-
-fn Player.job(self) -> Job { @app.job else panic("the menu is showing") }
-
-fn Player.frame(edit self) -> Frame {
-  @session.render((edit provider) => with ui.View = edit provider { show(edit @app, "book", @now) })
-}
-
-fn Player.screen(edit self) -> Text { @frame().text() }
-
-fn Player.press(edit self, keys: Str) {
-  @session.send_keys(keys)
-  _ = @screen()
-}
-
-// Time goes by in which the view doesn't run.
-fn Player.stall(edit self, time: Duration) {
-  @session.advance(time)
-  @now += time
-}
-
-fn Player.wait(edit self, ticks: Int) {
-  for _ in 0..ticks {
-    @stall(tick)
-    _ = @screen()
-  }
-}
 
 test "the arrows and the letters swim" {
   (key, face) = each((left, "(<< )"), ("a", "(<< )"), (right, "( >>)"), ("D", "( >>)"))
@@ -107,19 +60,6 @@ test "a dash surprises him, and the screen shows the longer count" {
   player.tap(right, times: 8, period: 1)
   screen = player.screen()
   expect screen.contains("Eh?!") and screen.contains("Caution 1") and screen.contains(" 0/70 ")
-}
-
-fn Player.hover(edit self, place: Int, ticks: Int) {
-  for _ in 0..ticks {
-    if hovering_stroke(@job().bubble, place) == :right { @press(right) }
-    @wait(1)
-  }
-}
-
-// Lies for long enough to set the first job's marbles rolling, and stops as the screws go in.
-fn Player.lie_until_screws(edit self) {
-  @hover(300, 45)
-  while not @job().is_fixed() { @hover(0, 1) }
 }
 
 test "a lie tilts the shelf on the screen, and the marbles end up in the cup" {
@@ -379,42 +319,6 @@ test "the menu, a job that's waiting and a score are laid out as pictured" {
   expect player.screen().lines() == score_picture.utf8_lossy().lines()
 }
 
-// A player who has opened this job, counting from 1.
-fn Player.at_job(number: Int) -> Player {
-  var player = Player.at_menu()
-  for _ in 1..number { player.press(down) }
-  player.press("\r")
-  player
-}
-
-// Taps a key this many times, on the next tick and then once in every `period` ticks.
-fn Player.tap(edit self, key: Str, times: Int, period: Int) {
-  require not key.is_empty()
-
-  for _ in 0..times {
-    @press(key)
-    @wait(period)
-  }
-}
-
-fn Player.wait_for_score(edit self) -> Int {
-  loop {
-    if @job().final_score() is some(score) { return score.points() }
-    @wait(1)
-  }
-}
-
-// The marbles in these rows of the screen, from left to right, each with its column from the
-// middle.
-fn marbles_in(rows: [Str]) -> Text {
-  found = rows.flat_map(row => columns_with(row, "●○◉").map(at => (at - 40, row.char_list()[at])))
-  found.sorted().map(((column, symbol)) => "{symbol} {column}").join(", ")
-}
-
-fn Player.shelf(edit self) -> Text { marbles_in(@screen().lines()[8..15]) }
-
-fn Player.floor(edit self) -> Text { marbles_in(@screen().lines()[20..21]) }
-
 test "two marbles that stop in one column of the shelf are seen in play, paused and at the score" {
   var player = Player.at_job(4)
   player.tap(left, times: 5, period: 2)
@@ -476,21 +380,6 @@ test "each ▾ has the color of its own kind's marbles and cup, and not the othe
   }
 }
 
-// The ways for a job to be running, with the keys that start each from the menu.
-table Playing | keys: Str {
-  own         | "\rp"
-  lesson      | "l"
-  practice    | "ld"
-}
-
-// A player whose job is running and is in this state, which no strokes need lead to.
-fn Player.posed(how: Playing, current: Job) -> Player {
-  var player = Player.at_menu()
-  player.press(how.keys)
-  player.app = with_job(player.app, current)
-  player
-}
-
 type Phase = playing | paused | scored
 
 fn screen_at(phase: Phase, plan: Plan, tilt: Tilt) -> Text {
@@ -537,23 +426,6 @@ test "every marble at rest is seen, on the wood or on the open floor" (
     expect (at - 40).abs() <= room_reach
     expect plan.room.cups.all(cup => (at - 40 - cup.column).abs() > cup.reach)
   }
-}
-
-// Presses a key on every tick until the screws, and returns the score.
-fn Player.hold_down(edit self, key: Str) -> Int {
-  while not @job().is_fixed() { @tap(key, times: 1, period: 1) }
-  @wait_for_score()
-}
-
-// Presses a key on each of the next ticks, and then lets go, and returns the score.
-fn Player.dash(edit self, key: Str, ticks: Int) -> Int {
-  @tap(key, times: ticks, period: 1)
-  @wait_for_score()
-}
-
-// What the menu shows for a job, counting from 1.
-fn Player.best(edit self, number: Int) -> Text {
-  @screen().lines()[13 + number].words().list().last_items(4).join(" ")
 }
 
 test "a game is saved by the time its score shows, without its pauses, and is there next time" {
@@ -622,29 +494,6 @@ test "after a save fails, the score and the menu say so until a later one works"
   expect Fs.files["book"] == file_of([first_job_408, third_job_608])
 }
 
-// How many more ticks go by until the screen shows the screws.
-fn Player.ticks_to_screws(edit self) -> Int {
-  var ticks = 0
-  while not @screen().contains("The bubble never lies!") {
-    @wait(1)
-    ticks += 1
-  }
-
-  ticks
-}
-
-const mark_row = 6
-
-fn Player.mark(edit self) -> Text { copy @screen().lines()[mark_row].trim() }
-
-// A player who has just asked for the replay of a game from an earlier sitting.
-fn Player.watching(line: Str) -> Player {
-  Fs.files["book"] = file_of([line])
-  var player = Player.at_menu()
-  player.press("b")
-  player
-}
-
 test "b replays the selected job's game if it has one, and that doesn't count" {
   Fs.files["book"] = file_of([first_job_408])
   var player = Player.at_menu()
@@ -659,13 +508,6 @@ test "b replays the selected job's game if it has one, and that doesn't count" {
   expect player.mark() == "Replay" and not player.screen().contains("Waiting for you")
   expect player.ticks_to_screws() == 258 and player.wait_for_score() == 408
   expect player.screen().contains("Doesn't count") and Fs.files.is_empty()
-}
-
-// The screen, without the mark and the two lines at the bottom.
-fn Player.picture(edit self) -> Text {
-  screen = @screen()
-  rows = screen.lines()
-  (rows[..mark_row] + rows[mark_row + 1..hint_row]).join("\n")
 }
 
 type ShortBursts = Bursts where it.size <= 4
@@ -752,9 +594,6 @@ test "r starts a replay again at once, from its middle or its score" {
   expect player.screen() == fresh and player.ticks_to_screws() == 258
 }
 
-const waiting = "Waiting for you. Tap ← or →."
-const watch_on = "Paused. Press p to watch on."
-
 test "a paused replay or lesson says how to watch on, and doesn't ask for a stroke" {
   Fs.files["book"] = file_of([first_job_408])
   var player = Player.at_menu()
@@ -822,18 +661,6 @@ test "at a lesson's score, r shows the lesson again and v shows it as a replay" 
   expect player.mark() == expected and player.ticks_to_screws() == ticks
 }
 
-// Takes over the 408 game after its tenth tick, and holds → down until the score.
-fn Player.practiced() -> Player {
-  var player = Player.watching(first_job_408)
-  player.wait(10)
-  if each(true, false) { player.press("p") }
-  player.press(right)
-  expect player.mark() == "Practice"
-  expect player.hold_down(right) == 510 and player.job().strokes.size == 278
-  expect player.screen().count("★") == 3 and player.screen().contains("Doesn't count")
-  player
-}
-
 test "r goes back to just before I took over, and practice never counts" {
   var watcher = Player.watching(first_job_408), player = Player.practiced()
   watcher.wait(10)
@@ -897,8 +724,6 @@ test "after the screws, a swimming key only ends a replay's pause" {
   expect player.mark().contains("Lesson") and not player.screen().contains(watch_on)
 }
 
-fn Player.keys(edit self) -> Text { copy @screen().lines()[keys_row].trim() }
-
 test "watching and practice list their own keys" {
   var player = Player.at_menu()
   player.press(down + "l")
@@ -922,14 +747,6 @@ test "a score that doesn't count still warns of a failed save, and doesn't try i
   _ = player.wait_for_score()
   expect player.screen().contains("Doesn't count") and player.screen().contains("Not saved")
   expect Fs.files.is_empty()
-}
-
-// The screen that a pause shows. The job then goes on.
-fn Player.screen_if_paused(edit self) -> Text {
-  @press("p")
-  screen = @screen()
-  @press("p")
-  screen
 }
 
 test "u takes back 40 ticks and their surprise, and the game is saved and replayed without them" {
@@ -1068,14 +885,6 @@ test "while marbles roll on after the screws, u goes back only to the tick that 
   expect book_file.load("book").best(0).points == player.job().final_score()?.points()
 }
 
-// A player who is this far into the game of fifth_job_222.
-fn Player.in_fifth_job(ticks: Int) -> Player {
-  var player = Player.at_job(5)
-  player.tap(left, times: 2, period: 1)
-  player.wait(ticks - 2)
-  player
-}
-
 test "m, Esc and r after the screws, paused or not, save the game and show no score" {
   key = each("m", escape, "r")
   var player = Player.in_fifth_job(ticks: 100)
@@ -1211,21 +1020,6 @@ test "whatever the delays and the keys, a job pauses exactly when its next tick 
   }
 }
 
-// A player who has paused a job's lesson, counting from 1, after this many ticks.
-fn Player.in_lesson(number: Int, ticks: Int) -> Player {
-  var player = Player.at_menu()
-  player.tap(down.repeat(number - 1) + "l", times: 1, period: ticks)
-  player.press("p")
-  player
-}
-
-// The marbles that are below the shelf, and above the cups.
-fn Player.air(edit self) -> Text { marbles_in(@screen().lines()[15..19]) }
-
-fn Player.marbles_seen(edit self) -> Int {
-  @screen().lines()[8..].sum(row => columns_with(row, "●○◉").size)
-}
-
 test "a lesson's pause doesn't hide a falling marble" {
   var player = Player.in_lesson(3, ticks: 120)
   expect player.marbles_seen() == 3 and player.air() == "○ 10"
@@ -1249,19 +1043,6 @@ test "my own game's pause doesn't hide a falling marble, or the hint" {
 
 type Ticks = Int where 0 <= it <= 100
 
-// Each marble and ▾ on the screen, with its row, its column and its color.
-fn sights_in(frame: Frame) -> List<(Int, Int, Char, Color)> {
-  (screen, runs) = (frame.text(), frame.runs())
-  var sights = List<(Int, Int, Char, Color)>()
-  for row, text in screen.lines() {
-    for at in columns_with(text, "●○◉▾") {
-      sights.push((row, at, text.char_list()[at], colors_of(runs[row])[at]))
-    }
-  }
-
-  sights
-}
-
 test "wherever the marbles are, a pause hides none of them, no ▾ and none of the words" (
   number: JobNumber,
   scatter: Scatter,
@@ -1283,21 +1064,6 @@ test "wherever the marbles are, a pause hides none of them, no ▾ and none of t
   (before, after) = (running.text(), paused.text())
   expect after.contains(if how == :lesson { watch_on } else { waiting })
   for row in [mark_row, hint_row, keys_row] { expect after.lines()[row] == before.lines()[row] }
-}
-
-// Each ▾ in the room, from left to right and then upward, with its kind, its column from the middle
-// and how far it is above the usual row. A kind is known by its color in the legend.
-fn aims_in(frame: Frame) -> List<(Str, Int, Int)> {
-  sights = sights_in(frame)
-  legend = sights.filter(((row, _, _, _)) => row == 7).map(((_, _, _, color)) => color)
-  var aims = List<(Str, Int, Int)>()
-  for (row, at, symbol, color) in sights {
-    if symbol != '▾' or row == hint_row { continue }
-    kind = legend.find(color) else panic("no kind has that color")
-    aims.push((Kind.all[kind].name, at - 40, 18 - row))
-  }
-
-  aims.sorted_by(((_, column, height)) => (column, height))
 }
 
 test "steel and glass that are bound for one column each have a ▾ there" {
