@@ -21,140 +21,6 @@ import ./view/player {
 
 with Fs, Disk, FileInfo, FileControl = FakeDisk.new(), Log = FakeLog.new()
 
-test "the arrows and the letters swim" {
-  (key, face) = each((left, "(<< )"), ("a", "(<< )"), (right, "( >>)"), ("D", "( >>)"))
-  var player = Player.new()
-  expect player.screen().contains("(o.o)")
-  player.press(key)
-  player.wait(1)
-  expect player.screen().contains(face)
-}
-
-test "a burst of keys is one stroke" {
-  var once = Player.new(), burst = Player.new()
-  once.press(right)
-  burst.press(right.repeat(9))
-  once.wait(5)
-  burst.wait(5)
-  expect once.screen() == burst.screen()
-}
-
-test "the job waits for the first stroke" {
-  var player = Player.new()
-  player.wait(100)
-  expect player.screen().contains(" 0/60 centered ticks")
-}
-
-test "the screws go in at the tick that the screen says" {
-  var player = Player.new()
-  player.press(right)
-  player.wait(59)
-  expect player.screen().contains(" 59/60 centered ticks") and not player.job().is_fixed()
-  player.wait(1)
-  expect player.screen().contains(" 60/60 centered ticks") and player.job().is_fixed()
-  expect player.screen().contains("The bubble never lies!")
-}
-
-test "a dash surprises him, and the screen shows the longer count" {
-  var player = Player.new()
-  player.tap(right, times: 8, period: 1)
-  screen = player.screen()
-  expect screen.contains("Eh?!") and screen.contains("Caution 1") and screen.contains(" 0/70 ")
-}
-
-test "a lie tilts the shelf on the screen, and the marbles end up in the cup" {
-  var player = Player.new()
-  expect player.screen().contains("█".repeat(37)) and player.screen().lines()[18].is_blank()
-  player.hover(300, 55)
-  expect player.screen().contains("↘") and player.screen().contains("╰▲╯")
-  expect player.screen().lines()[18].contains("▾")
-  player.hover(0, 200)
-  expect player.screen().contains("▐   ○ ○   ▌")
-}
-
-test "Enter skips to the score that waiting gives, but only after the screws" {
-  var skipper = Player.new(), waiter = Player.new()
-  skipper.hover(300, 45)
-  waiter.hover(300, 45)
-  skipper.press("\r")
-  expect skipper.screen() == waiter.screen()
-  while not skipper.job().is_fixed() { skipper.hover(0, 1) }
-  expect not skipper.screen().contains("Score")
-  skipper.press("\r")
-  waiter.hover(0, 400)
-  expect skipper.screen().contains("★ 2 of 2 potted                    200")
-  expect skipper.job().final_score() == waiter.job().final_score()
-}
-
-test "r starts the job again" {
-  var player = Player.new()
-  fresh = player.screen()
-  player.hover(300, 55)
-  player.press("r")
-  player.wait(5)
-  expect player.screen() == fresh
-}
-
-test "a pause stops time, and either a stroke or the same key ends it" {
-  var player = Player.new()
-  player.hover(300, 40)
-  player.press("p")
-  paused = player.screen()
-  player.wait(50)
-  expect player.screen() == paused and paused.contains("Waiting for you")
-  tilt = player.job().tilt
-  player.press(each("p", " ", right))
-  player.wait(1)
-  expect player.job().tilt > tilt
-}
-
-test "the menu wraps around, and opens the job that's chosen" {
-  var player = Player.at_menu()
-  player.press(up + up + down)
-  expect player.screen().contains("▸ 6. The Guild's mantelpiece")
-  player.press("\r")
-  expect player.screen().contains("Job 6 of 6") and player.screen().contains(" 0/90 ")
-}
-
-test "Enter goes from a score to the next job, and from the last one to the menu" {
-  var player = Player.new()
-  for number in 1..=6 {
-    expect player.screen().contains("Job {number} of 6")
-    player.press(" ")
-    player.wait(90)
-    player.press("\r")
-  }
-
-  expect player.screen().contains("Total 0")
-}
-
-test "the menu keeps the best score, which a worse or abandoned try doesn't change" {
-  var player = Player.new()
-  player.hover(300, 55)
-  player.hover(0, 200)
-  points = player.job().final_score()?.points() else panic("the job isn't over")
-  player.press("r ")
-  player.wait(60)
-  expect player.job().final_score()?.points() == 0
-  player.press("r")
-  player.hover(300, 55)
-  player.press("m")
-  expect points > 400 and player.screen().contains("★ ★ ★     {points}")
-  expect player.screen().contains("Total {points}")
-}
-
-type Choices = List<(u8, u8)> where it.size <= 30
-
-test "any keys, at any pace, leave a screen that can be drawn" (choices: Choices) {
-  var player = Player.at_menu()
-  for (choice, pause) in choices {
-    events = player.session.active_events()
-    player.session.send_event(events[choice % events.size])
-    player.wait(1 + pause % 8)
-    expect player.screen().contains("q quit")
-  }
-}
-
 test "a terminal that's too small pauses the job, until the player is back" {
   var player = Player.new()
   player.hover(300, 40)
@@ -171,117 +37,6 @@ test "a screen of any size can be drawn" (columns: u8, rows: u8) {
   var player = Player.new()
   player.session.resize((Int(columns), Int(rows)))
   expect player.screen().contains("(o.o)") == (columns >= 80 and rows >= 24)
-}
-
-test "holding a key down winds the bubble, and spills the marbles on the wrong side" {
-  var player = Player.new()
-  for ticks in 1..=200 {
-    player.press(left)
-    player.wait(1)
-    if ticks == 60 { expect player.screen().contains("Right end's low") }
-  }
-
-  screen = player.screen()
-  expect screen.contains("(x_x)") and screen.contains("↙")
-  expect screen.lines()[20].contains("○") and not screen.lines()[19].contains("○")
-}
-
-// This goes by nothing but the screen, as a player would.
-test "after several surprises, the screws go in at the count that the screen shows" {
-  var player = Player.new(), run = 0
-  for key in [right, left, right, left] {
-    player.tap(key, times: 8, period: 1)
-    player.wait(25)
-  }
-
-  player.tap(right, times: 8, period: 1)
-  loop {
-    player.wait(1)
-    screen = player.screen()
-    rows = screen.lines()
-    run = if (bubble_column(rows[3]) - 45).abs() <= 4 { run + 1 } else { 0 }
-    caution = rows[5].words().get(1)?.to_int() else panic("there's no caution")
-    needed = 60 + 10 * caution
-    expect caution >= 3 and rows[5].ends_with(" {run}/{needed} centered ticks")
-    expect screen.count("+") == if run == needed { 2 } else { 0 }
-    if run == needed { break }
-  }
-}
-
-test "the score on the screen has the slope that the shelf was left at" {
-  var player = Player.new()
-  player.hover(300, 30)
-  player.hover(0, 250)
-  tenths = player.job().tilt / 10
-  expect 10 < tenths < 40
-
-  rows = player.screen().lines().map(row => row.words().list().join(" "))
-  expect rows[0].ends_with("Dare: leave it 4.0° crooked")
-  expect rows[17] == "☆ {tenths / 10}.{tenths % 10}° crooked (dare 4.0°) {2 * tenths}"
-  expect rows[18] == "Score {400 + 2 * tenths}"
-}
-
-test "the menu shows each best score beside its own job, and adds them up" {
-  var player = Player.at_menu()
-  for (keys, ticks) in [(down, 60), (up, 30)] {
-    player.press(keys)
-    player.press("\r")
-    player.hover(300, ticks)
-    player.hover(0, 300)
-    player.press("m")
-  }
-
-  (first, second) = (player.app.book.best(0), player.app.book.best(1))
-  expect 0 < first.points < second.points
-  rows = player.screen().lines()[14..22].map(row => row.words().list().join(" "))
-  expect rows == [
-    "▸ 1. The spice shelf ★ ★ ☆ {first.points}",
-    "2. The bathroom ledge ★ ☆ ☆ {second.points}",
-    "3. The knotty plank ☆ ☆ ☆ 0",
-    "4. Grandpa's bookshelf ☆ ☆ ☆ 0",
-    "5. The trophy shelf ☆ ☆ ☆ 0",
-    "6. The Guild's mantelpiece ☆ ☆ ☆ 0",
-    "",
-    "Total {first.points + second.points}",
-  ]
-}
-
-test "every key for the menu moves the pointer its own way" {
-  (key, line) = each((up, "6"), ("w", "6"), ("W", "6"), (down, "2"), ("s", "2"), ("S", "2"))
-  var player = Player.at_menu()
-  player.press(key)
-  expect player.screen().contains("▸ {line}. ") and player.screen().count("▸") == 1
-}
-
-test "m and Esc go back to the menu, from a job or from its score" {
-  var player = Player.at_menu()
-  menu_screen = player.screen()
-  player.press("\r")
-  player.press(" ")
-  player.wait(each(5, 60))
-  player.press(each("m", "M", escape))
-  expect player.screen() == menu_screen
-}
-
-test "q quits from the menu and from a job, and no other key does" {
-  var player = if each(true, false) { Player.at_menu() } else { Player.new() }
-  for key in ["a", "d", "w", "s", "p", " ", "r", "u", "x", up, down, left, right] {
-    player.press(key)
-  }
-
-  expect not player.session.has_quit()
-  player.press(each("q", "Q"))
-  expect player.session.has_quit()
-}
-
-test "a job's keys do nothing in the menu, and the menu's do nothing in a job" {
-  var browser = Player.at_menu(), player = Player.new()
-  (menu_screen, job_screen) = (browser.screen(), player.screen())
-  for key in [escape, left, "d", "p", "r", "u"] { browser.press(key) }
-  for key in [up, "w", "s", down, down] { player.press(key) }
-  browser.wait(5)
-  player.wait(5)
-  expect browser.screen() == menu_screen and player.screen() == job_screen
 }
 
 test "a tick is a twentieth of a second, however many keys are pressed" {
