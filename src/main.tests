@@ -3,7 +3,7 @@ import sockets { FakeSignals }
 import system { FakeDisk, FakeEnv, FakeLog, FakeStdin, FakeStdout }
 import unix { FakeTerminal }
 import ./book { file_of }
-import ./known_games { first_job_idle, idle_line }
+import ./known_games { first_job_idle, idle_line, third_job_608 }
 
 with Env = FakeEnv.new(),
   Fs, Disk, FileInfo, FileControl = FakeDisk.new(),
@@ -97,6 +97,12 @@ test "a bad line stops the program before it takes the screen" {
   expect main() == 1 and Stdout.out.is_empty()
   expect Log.lines.any(line => line.contains("games.txt") and line.contains("line 2 "))
   expect Fs.files["games.txt"] == file_of([first_job_idle, bad])
+}
+
+test "a form feed is blank by itself, but makes a game's line bad" {
+  Env.arguments = ["--book", "book"]
+  Fs.files["book"] = file_of(["\x0c", "\r\r", "{third_job_608}\x0c"])
+  expect main() == 1 and Log.lines == ["lying-bubble: book: line 3 isn't a game"]
 }
 
 test "a book that can't be read stops the program before it takes the screen" {

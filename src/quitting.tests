@@ -1,12 +1,14 @@
 // These tests end the real main in each way that a player can, on a simulated machine.
-import server/scenarios { HostProcess, main_host, read_file_bytes, start_command, wait }
+import extra/tui
+import server/scenarios { HostProcess, main_host, read_file_bytes, start_command, wait, write_file }
 import ./book { file_of }
 import ./game { game_with }
-import ./known_games { fifth_job_222, first_job_408, idle_line }
+import ./known_games { fifth_job_222, first_job_408, idle_line, third_job_608 }
 import ./main as program
 import ./plans { JobNumber }
 import ./playing { strokes_of }
 import ./view { tick }
+import ./lessons
 
 // A terminal that's closed sends SIGHUP, and its input ends. Either may be noticed first.
 table WayOut   | exit_code: Int {
@@ -36,6 +38,13 @@ fn open_window(arguments: Str) -> HostProcess {
   window = start_command(arguments, has_terminal: true)
   wait(1s)
   window
+}
+
+// What the terminal shows now. The output has only what changed, so it may have words in pieces.
+fn screen_of(window: HostProcess) -> Text {
+  var pane = tui.Pane.new(80, 24, 0)
+  _ = pane.push(window.terminal_output())
+  pane.frame(0).text()
 }
 
 // Starts the selected job, presses a key on its first ticks, and stops halfway to the next tick.
@@ -143,6 +152,38 @@ test "quitting says so if my games are still unsaved, and q then exits with 1" w
     play(window, key, strokes, until_tick: ticks)
     expect end(window, way) == if way == :q { 1 } else { way.exit_code }
     expect last_words(window) == "lying-bubble: Not saved: later/b: no such file or folder"
+  })
+}
+
+test "the last try takes in the games of a book that has been mended" with scenarios {
+  spoiled = file_of([third_job_608, "oops"])
+  scenarios.run(program.main, autostart: false, files: [("book", "")], () => {
+    window = open_window("--book book")
+    play(window, "d", strokes: 10, until_tick: 20)
+    write_file("book", spoiled)
+    wait(300 * tick)
+    expect window.terminal_output().contains("Not saved")
+    window.type_text("m")
+    wait(1s)
+    expect screen_of(window).contains("Total 408") and read_file_bytes("book") == spoiled
+
+    write_file("book", file_of([third_job_608]))
+    expect end(window, :q) == 0 and last_words(window) == ""
+    expect read_file_bytes("book") == file_of([first_job_408, third_job_608])
+  })
+}
+
+test "quitting a lesson after its screws saves nothing and says nothing" with scenarios {
+  way = each(WayOut.all)
+  scenarios.run(program.main, autostart: false, () => {
+    window = open_window("--book book")
+    window.type_text("sl")
+    wait(lessons.of(1).strokes.size * tick + tick / 2)
+    window.type_text("p")
+    wait(1s)
+    expect screen_of(window).contains("The screws are in") and screen_of(window).contains("Paused")
+    expect end(window, way) == way.exit_code and last_words(window) == ""
+    expect read_file_bytes("book") is none
   })
 }
 

@@ -2,7 +2,8 @@
 import system { FakeDisk, FakeLog }
 import ../book { file_of }
 import ../known_games { fifth_job_222, idle_line }
-import ./player { Player, down, escape, right }
+import ../scene { floor_row }
+import ./player { Player, down, escape, right, waiting }
 
 with Fs, Disk, FileInfo, FileControl = FakeDisk.new(), Log = FakeLog.new()
 
@@ -34,6 +35,23 @@ test "a game that's left after its screws says so if it isn't saved" {
     expect player.screen().contains("Not saved") and player.job().ticks == 0
   }
 
+  player.press("m")
+  expect player.best(5) == "☆ ☆ ☆ 222" and player.screen().contains("Not saved")
+}
+
+test "if r's save fails, the floor says so for the whole of the new try, and not in the next" {
+  var player = Player.unable_to_save()
+  player.press("r")
+  expect player.screen().lines()[floor_row].contains("Not saved")
+  expect player.screen().lines()[floor_row].contains(waiting)
+  player.press("p")
+  player.wait(10)
+  expect player.screen().lines()[floor_row].contains("Not saved")
+  player.press("u")
+  expect player.screen().lines()[floor_row].contains("Not saved")
+
+  player.press("r")
+  expect not player.screen().contains("Not saved")
   player.press("m")
   expect player.best(5) == "☆ ☆ ☆ 222" and player.screen().contains("Not saved")
 }

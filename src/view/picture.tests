@@ -37,6 +37,18 @@ test "the line under the room gives the job's hint, until the screws are in" {
   expect player.screen().lines()[22].trim() == "The screws are in. Enter skips to the score."
 }
 
+test "a larger terminal has the same screen in its middle, with blank cells all around" {
+  var player = if each(true, false) { Player.at_menu() } else { Player.new() }
+  var expected = List.filled(31, " ".repeat(101))
+  for row, text in player.screen().lines() {
+    expected[row + 3] = (" ".repeat(10) + text).pad_end(101)
+  }
+
+  player.session.resize((101, 31))
+  rows = player.frame().runs().map(runs => runs.map(run => run.text).join("").pad_end(101))
+  expect rows == expected
+}
+
 test "a screen of any size can be drawn" (columns: u8, rows: u8) {
   var player = Player.new()
   player.session.resize((Int(columns), Int(rows)))

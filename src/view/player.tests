@@ -25,7 +25,12 @@ pub const mark_row = 6
 pub const hint_row = 22
 pub const keys_row = 23
 
-pub data Player { app: App, session: ui.Session, now: Moment = Moment.epoch() }
+pub data Player {
+  app: App,
+  session: ui.Session,
+  book_path: Path = "book",
+  now: Moment = Moment.epoch(),
+}
 
 // The ways for a job to be running, with the keys that start each from the menu.
 pub table Playing | keys: Str {
@@ -59,6 +64,15 @@ pub fn Player.in_fifth_job(ticks: Int) -> Player {
   var player = Player.at_job(5)
   player.tap(left, times: 2, period: 1)
   player.wait(ticks - 2)
+  player
+}
+
+// A player who has paused the fifth job's game after its screws, and whose book's folder is
+// missing.
+pub fn Player.unable_to_save() -> Player {
+  var player = Player.in_fifth_job(ticks: 100)
+  player.book_path = "later/b"
+  player.press("p")
   player
 }
 
@@ -176,7 +190,9 @@ pub fn Player.lie_until_screws(edit self) {
 pub fn Player.job(self) -> Job { @app.job else panic("the menu is showing") }
 
 pub fn Player.frame(edit self) -> Frame {
-  @session.render((edit provider) => with ui.View = edit provider { show(edit @app, "book", @now) })
+  @session.render((edit provider) => with ui.View = edit provider {
+    show(edit @app, @book_path, @now)
+  })
 }
 
 pub fn Player.screen(edit self) -> Text { @frame().text() }

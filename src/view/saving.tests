@@ -3,7 +3,7 @@ import system { FakeDisk, FakeLog }
 import ../book { file_of }
 import ../book_file
 import ../known_games {
-  first_job_408, second_job_410, second_job_508, second_job_612, third_job_608,
+  first_job_408, first_job_idle, second_job_410, second_job_508, second_job_612, third_job_608,
 }
 import ./player { Player, down, left, right }
 
@@ -51,6 +51,15 @@ test "the book keeps the games with the most points and the most stars, and the 
   expect player.ticks_to_screws() == 271 and player.job().strokes[0] == :left
 }
 
+test "a line with only a form feed or CRs is blank, and a save drops it" {
+  Fs.files["book"] = file_of(["\x0c", "\r\r", third_job_608])
+  var player = Player.at_menu()
+  expect player.best(3) == "★ ★ ☆ 608"
+  player.press("\rp")
+  expect player.wait_for_score() == 0
+  expect Fs.files["book"] == file_of([first_job_idle, third_job_608])
+}
+
 test "two windows keep each other's records" {
   var first = Player.at_job(3), second = Player.at_job(1)
   expect first.hold_down(right) == 608 and second.dash(right, 10) == 408
@@ -84,4 +93,14 @@ test "a score that doesn't count still warns of a failed save, and doesn't try i
   _ = player.wait_for_score()
   expect player.screen().contains("Doesn't count") and player.screen().contains("Not saved")
   expect Fs.files.is_empty()
+}
+
+test "once a score has said that its save failed, the job that follows it doesn't" {
+  (key, number, mark) = each(("r", 5, ""), ("\r", 6, ""), ("v", 5, "Replay"))
+  var player = Player.unable_to_save()
+  player.press("\r")
+  expect player.screen().contains(" 222") and player.screen().contains("Not saved")
+  player.press(key)
+  expect player.screen().contains("Job {number} of 6") and player.mark() == mark
+  expect player.job().ticks == 0 and not player.screen().contains("Not saved")
 }

@@ -2,7 +2,7 @@
 import system { FakeDisk, FakeLog }
 import ../book { file_of }
 import ../bubble { Side }
-import ../known_games { sixth_job_idle }
+import ../known_games { fifth_job_222, sixth_job_idle }
 import ../view { tick }
 import ./player { Player, Playing, left, right, waiting }
 
@@ -29,6 +29,26 @@ test "a terminal that's too small pauses the job, until the player is back" {
   player.session.resize((120, 40))
   player.wait(20)
   expect player.screen().contains("Waiting for you") and player.job().tilt == tilt
+}
+
+test "u still works on a terminal that's too small" {
+  var player = Player.at_job(6)
+  player.tap("p", times: 1, period: 85)
+  player.press("p")
+  player.session.resize((79, 24))
+  player.press("u")
+  expect player.screen().contains("at least 80 by 24")
+  player.session.resize((80, 24))
+  expect player.screen().contains(waiting) and player.screen().contains(" 45/90 ")
+}
+
+test "a game that I leave is saved while the terminal is still too small" {
+  var player = Player.in_fifth_job(ticks: 100)
+  player.press("p")
+  player.session.resize((79, 24))
+  player.press("m")
+  expect Fs.files.get("book") == file_of([fifth_job_222])
+  expect player.screen().contains("at least 80 by 24")
 }
 
 test "a job whose tick comes late waits for me, and is then the same game" {
