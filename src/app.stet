@@ -93,19 +93,19 @@ fn App.awaits_score(self) -> Bool {
 }
 
 // Whether the book has at least the points and the stars that this job's game ends with.
-spec fn counts(records: Book, number: JobNumber, fixed: Job) -> Bool {
+spec fn counts(book: Book, number: JobNumber, fixed: Job) -> Bool {
   any ended: Job {
     fixed.is_moment_of(ended)
       and ended.final_score() is some(score)
-      and records.best(number).points >= score.points()
-      and records.best(number).stars >= score.stars().count(is_earned => is_earned)
+      and book.best(number).points >= score.points()
+      and book.best(number).stars >= score.stars().count(is_earned => is_earned)
   }
 }
 
-pub fn App.new(take records: Book = Book.new()) -> App {
-  claim result.book == old records
+pub fn App.new(take book: Book = Book.new()) -> App {
+  claim result.book == old book
 
-  App { book: records }
+  App { book: book }
 }
 
 pub fn App.move_selection(edit self, by: Int) {

@@ -35,8 +35,9 @@ fn mood_of(carpenter: Carpenter) -> Mood {
   if carpenter.streak > 0 { :counting } else { :looking }
 }
 
-// A bubble is drawn between the marks exactly when it's centered.
-fn column_of(reading: Int) -> Int {
+// Where a reading is drawn, counting from the screen's left edge. A bubble is drawn between the
+// vial's two marks exactly when it's centered.
+fn screen_column(reading: Int) -> Int {
   columns = reading.abs() * reach / vial_end
   is_outside = reading.abs() > center_band
   middle_column + reading.sign() * if is_outside { max(columns, band_columns + 1) } else { columns }
@@ -75,10 +76,10 @@ fn draw_vial(edit frame: Frame) {
   }
 }
 
-// Marks the old reading that he's acting on, and the stretch where the bubble won't surprise him.
+// Shows the old reading that he's acting on, and the stretch where the bubble won't surprise him.
 fn draw_beliefs(edit frame: Frame, carpenter: Carpenter) {
   if carpenter.acting_on() is some(reading) {
-    frame.put(column_of(reading), vial_row - 1, "▼", bold(skin))
+    frame.put(screen_column(reading), vial_row - 1, "▼", bold(skin))
   }
 
   (first, last) = safe_columns(carpenter)
@@ -89,20 +90,20 @@ fn draw_beliefs(edit frame: Frame, carpenter: Carpenter) {
 fn safe_columns(carpenter: Carpenter) -> (Int, Int) {
   // A bubble that's drawn in one of them never surprises him.
   claim every reading: Reading {
-    if result.0 <= column_of(reading) <= result.1 { not carpenter.is_surprised_by(reading) }
+    if result.0 <= screen_column(reading) <= result.1 { not carpenter.is_surprised_by(reading) }
   }
 
   // One that's off center always does, if it's more than a column beyond them.
   claim every reading: Reading {
-    result.0 - 1 <= column_of(reading) <= result.1 + 1
+    result.0 - 1 <= screen_column(reading) <= result.1 + 1
       or reading.abs() <= center_band
       or carpenter.is_surprised_by(reading)
   }
 
   low = carpenter.expected - carpenter.temper.tolerance
   high = carpenter.expected + carpenter.temper.tolerance
-  first = if low > -vial_end { column_of(low - 1) + 1 } else { column_of(-vial_end) }
-  last = if high < vial_end { column_of(high + 1) - 1 } else { column_of(vial_end) }
+  first = if low > -vial_end { screen_column(low - 1) + 1 } else { screen_column(-vial_end) }
+  last = if high < vial_end { screen_column(high + 1) - 1 } else { screen_column(vial_end) }
   (first, last)
 }
 
@@ -118,7 +119,7 @@ fn draw_bubble(edit frame: Frame, bubble: Bubble) {
   }
 
   style = Style { color: wall, background: paint.white, bold: true }
-  frame.put(column_of(bubble.position) - 2, vial_row, face, style)
+  frame.put(screen_column(bubble.position) - 2, vial_row, face, style)
 }
 
 fn draw_gauges(edit frame: Frame, job: Job) {

@@ -21,7 +21,7 @@ fn gauge_after(row: Str, label: Str) -> Int {
 
 test "the bubble is clear of the marks exactly when it's centered" {
   for reading in -vial_end..=vial_end {
-    expect ((column_of(reading) - middle_column).abs() <= band_columns) == is_centered(reading)
+    expect ((screen_column(reading) - middle_column).abs() <= band_columns) == is_centered(reading)
   }
 }
 
@@ -30,10 +30,11 @@ test "the vial is drawn to scale, from its left end to its right" {
   [left_end, left_mark, right_mark, right_end] = columns_with(row, "│") else panic("no vial")
 
   // The bubble's body is two columns either way.
-  expect column_of(-vial_end) - 3 == left_end and column_of(vial_end) + 3 == right_end
-  expect column_of(-center_band) - 3 == left_mark and column_of(center_band) + 3 == right_mark
+  expect screen_column(-vial_end) - 3 == left_end and screen_column(vial_end) + 3 == right_end
+  expect screen_column(-center_band) - 3 == left_mark
+    and screen_column(center_band) + 3 == right_mark
   for reading in -vial_end..=vial_end {
-    expect ((column_of(reading) - middle_column) * vial_end - reading * reach).abs() < vial_end
+    expect ((screen_column(reading) - middle_column) * vial_end - reading * reach).abs() < vial_end
   }
 }
 
@@ -41,14 +42,14 @@ test "the bubble is drawn where it is, and ▼ where it was his lag ago" {
   game = any_wild_game()
   for tick, job in game {
     rows = rows_of(job)
-    expect bubble_column(rows[vial_row]) == column_of(job.bubble.position)
+    expect bubble_column(rows[vial_row]) == screen_column(job.bubble.position)
 
     then = tick - job.plan.temper.lag
-    marks = columns_with(rows[vial_row - 1], "▼")
+    pointers = columns_with(rows[vial_row - 1], "▼")
     if then < 1 or job.is_fixed() {
-      expect marks.is_empty()
+      expect pointers.is_empty()
     } else {
-      expect marks == [column_of(game[then].bubble.position)]
+      expect pointers == [screen_column(game[then].bubble.position)]
     }
   }
 }
@@ -62,7 +63,7 @@ test "off center, a bubble surprises him beyond the ═══ and not within it"
 
     // A cell holds some 33 readings, so those in the next cell at each end may go either way.
     for reading in -vial_end..=vial_end by 10 {
-      column = column_of(reading)
+      column = screen_column(reading)
       if is_centered(reading) or column == first - 1 or column == last + 1 { continue }
       expect job.carpenter.is_surprised_by(reading) == (column < first or column > last)
     }

@@ -84,9 +84,9 @@ fn run_on_screen(edit app: App, book_path: Path?) -> ui.Ending {
 pub fn main() -> u8 {
   options = cli.read<Options>("lying-bubble") catch e { return cli.report(e) }
   book_path = options.book?.path() else settings.path("HOME/.lying-bubble")
-  var records = Book.new()
+  var book = Book.new()
   if book_path is some(path) {
-    records = book_file.load(path) catch e {
+    book = book_file.load(path) catch e {
       return match e {
         BadLine(bad) => io.report(1, "lying-bubble: {path}: line {bad.number} isn't a game")
         io.Error(why) => io.report(1, "lying-bubble: can't read the book: {why}")
@@ -94,7 +94,7 @@ pub fn main() -> u8 {
     }
   }
 
-  var app = App.new(records)
+  var app = App.new(book)
   exit_code: u8 = match run_on_screen(edit app, book_path) {
     :quit => if app.saving is :done { 0 } else { 1 }
     :interrupted => 130  // as a shell reports Ctrl-C

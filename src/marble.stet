@@ -47,20 +47,20 @@ pub fn resting(kind: Kind, column: Int) -> Marble {
   Marble { kind, place: :rolling(column * per_column, 0) }
 }
 
-// The nearest column.
-pub fn column_of(x: Int) -> Int {
+// The nearest column of the room, counting from the shelf's middle.
+pub fn room_column(x: Int) -> Int {
   claim -per_column <= 2 * (x - result * per_column) < per_column
 
   (x + per_column / 2).floor_div(per_column)
 }
 
 spec fn is_over_mouth(x: Int, cup: Cup) -> Bool {
-  cup.column - cup.reach <= column_of(x) <= cup.column + cup.reach
+  cup.column - cup.reach <= room_column(x) <= cup.column + cup.reach
 }
 
 // Whether the shelf carries a marble that's here, at this speed.
 spec fn is_held_up(x: Int, speed: Int, room: Room) -> Bool {
-  column = column_of(x)
+  column = room_column(x)
   is_over_hole = any middle in room.knotholes { middle - 1 <= column <= middle + 1 }
   -shelf_reach <= column <= shelf_reach and (not is_over_hole or speed.abs() >= jump_speed)
 }
@@ -105,7 +105,7 @@ pub fn Marble.after(self, tilt: Tilt, room: Room) -> Marble {
       and next.sink > flight.sink
       and next.depth == min(flight.depth + next.sink, rim_depth)
       and next.x == flight.x + next.speed
-      and if -room_reach <= column_of(flight.x + flight.speed) <= room_reach {
+      and if -room_reach <= room_column(flight.x + flight.speed) <= room_reach {
         next.speed == flight.speed
       } else {
         next.speed.sign() != flight.speed.sign() or flight.speed == 0
@@ -223,7 +223,7 @@ pub proof fn slope_steers_marbles(speed: i32, kind: Kind, less: Tilt, more: Tilt
 
 fn roll(from: Int, speed: Int, tilt: Tilt, room: Room) -> Place {
   x = from + speed
-  column = column_of(x)
+  column = room_column(x)
   drops_through = room.has_knothole(column) and speed.abs() < jump_speed
   if column.abs() > shelf_reach or drops_through {
     :falling(Flight { x, speed, depth: surface_depth(x, tilt) })
@@ -233,13 +233,13 @@ fn roll(from: Int, speed: Int, tilt: Tilt, room: Room) -> Place {
 }
 
 fn fall(flight: Flight) -> Place {
-  hits_wall = column_of(flight.x + flight.speed).abs() > room_reach
+  hits_wall = room_column(flight.x + flight.speed).abs() > room_reach
   speed = if hits_wall { -flight.speed / 2 } else { flight.speed }
   sink = flight.sink + gravity
   :falling(Flight { x: flight.x + speed, speed, depth: min(flight.depth + sink, rim_depth), sink })
 }
 
 fn land(x: Int, room: Room) -> Place {
-  below = room.cups.first_where(cup => (column_of(x) - cup.column).abs() <= cup.reach)
+  below = room.cups.first_where(cup => (room_column(x) - cup.column).abs() <= cup.reach)
   if below is some(cup) { :potted(x, cup) } else { :spilled(x) }
 }

@@ -5,7 +5,7 @@ const bare = Room { cups: [] }
 
 fn landing_column(marble: Marble, tilt: Tilt, room: Room) -> Int {
   :spilled(x) = marble.fate(tilt, room) else panic("it didn't reach the floor")
-  column_of(x)
+  room_column(x)
 }
 
 test "a gentle slope moves steel, and leaves glass and clay" {
@@ -48,7 +48,7 @@ test "a marble that would stop short of the end isn't lost by raising that end" 
   raised = each(0, 100, 101, 110)
   crawling = Marble { kind: :steel, place: :rolling(sign * 732_000, sign * 1999) }
   (:rolling(x, _) | :spilled(x)) = crawling.fate(-sign * raised, bare) else panic("it's in a cup")
-  expect sign * column_of(x) <= shelf_reach
+  expect sign * room_column(x) <= shelf_reach
 }
 
 test "on any fixed slope, a marble stays in the room and stops within a minute" {
@@ -62,7 +62,7 @@ test "on any fixed slope, a marble stays in the room and stops within a minute" 
     }
 
     expect ticks < 1200
-    if marble.place is :spilled(x) { expect column_of(x).abs() <= room_reach }
+    if marble.place is :spilled(x) { expect room_column(x).abs() <= room_reach }
   }
 }
 

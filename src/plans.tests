@@ -1,5 +1,5 @@
 import ./job { Job }
-import ./marble { column_of, room_reach, shelf_reach }
+import ./marble { room_column, room_reach, shelf_reach }
 import ./playing { Leg }
 
 // For each job, the lies that win it, before the center is held for the screws.
@@ -58,8 +58,8 @@ test "marbles start on the wood, and cups stand apart in the room" {
   plan = all[each(0..all.size)]
   for one in plan.marbles {
     expect one.place is :rolling(x, 0)
-      and column_of(x).abs() <= shelf_reach
-      and not plan.room.has_knothole(column_of(x))
+      and room_column(x).abs() <= shelf_reach
+      and not plan.room.has_knothole(room_column(x))
   }
 
   cups = plan.room.cups

@@ -4,11 +4,11 @@ import server/scenarios { HostProcess, main_host, read_file_bytes, start_command
 import ./book { file_of }
 import ./game { game_with }
 import ./known_games { fifth_job_222, first_job_408, idle_line, third_job_608 }
+import ./lessons
 import ./main as program
 import ./plans { JobNumber }
 import ./playing { strokes_of }
 import ./view { tick }
-import ./lessons
 
 // A terminal that's closed sends SIGHUP, and its input ends. Either may be noticed first.
 table WayOut   | exit_code: Int {

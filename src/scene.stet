@@ -2,7 +2,7 @@
 import extra/tui { Color, Frame, Style }
 import ./bubble { Tilt }
 import ./job { Job }
-import ./marble { Cup, Kind, Marble, column_of, per_column, per_row, shelf_reach, surface_depth }
+import ./marble { Cup, Kind, Marble, per_column, per_row, room_column, shelf_reach, surface_depth }
 import ./paint { bold, brass, chalk, degrees, faint, ink, shadow, skin, stage_columns, water, wood }
 import ./spread
 
@@ -108,18 +108,18 @@ fn draw_cup(edit frame: Frame, cup: Cup, marbles: [Marble]) {
 fn aim_of(one: Marble, job: Job) -> Int? {
   if one.place is :potted(_, _) | :spilled(_) { return none }
   (:potted(x, _) | :spilled(x)) = one.fate(job.tilt, job.plan.room) else return none
-  column_of(x)
+  room_column(x)
 }
 
 // Each kind that's bound for a column has one ▾ there, on top of those of the kinds before it.
 fn draw_aims(edit frame: Frame, job: Job) {
-  var marked = List<Int>()  // the column of each ▾ so far
+  var aim_columns = List<Int>()  // one for each ▾ so far
   for kind in Kind.all {
     columns = job.marbles.filter(one => one.kind == kind).filter_map(one => aim_of(one, job))
     for column in Set.of(columns) {
-      row = rim_row - 1 - marked.count(other => other == column)
+      row = rim_row - 1 - aim_columns.count(other => other == column)
       frame.put(middle_column + column, row, "▾", ink(color_of(kind)))
-      marked.push(column)
+      aim_columns.push(column)
     }
   }
 }
@@ -129,9 +129,9 @@ fn row_above(top: Int) -> Int { (top + 3) / 8 - 1 }
 
 fn draw_marble(edit frame: Frame, one: Marble, tilt: Tilt) {
   (column, row) = match one.place {
-    :rolling(x, _) => (column_of(x), row_above(plank_top(column_of(x), tilt)))
-    :falling(flight) => (column_of(flight.x), row_above(eighths(flight.depth)))
-    :spilled(x) => (column_of(x), rim_row + 1)
+    :rolling(x, _) => (room_column(x), row_above(plank_top(room_column(x), tilt)))
+    :falling(flight) => (room_column(flight.x), row_above(eighths(flight.depth)))
+    :spilled(x) => (room_column(x), rim_row + 1)
     :potted(_, _) => return  // It's drawn with its cup.
   }
 

@@ -128,14 +128,14 @@ test "a loose marble is drawn once, in its own column, on the wood or in the air
     column = drawn - middle_column
     match job.marbles[0].place {
       :rolling(x, _) => {
-        expect column == column_of(x)
+        expect column == room_column(x)
         if wood_top(rows, column) is some(top) { expect top / 8 == row + 1 }
       }
       :falling(flight) => {
-        expect column == column_of(flight.x)
+        expect column == room_column(flight.x)
         expect ((row + 1 - shelf_row) * per_row - flight.depth).abs() < per_row * 3 / 4
       }
-      :spilled(x) => expect column == column_of(x) and row == rim_row + 1
+      :spilled(x) => expect column == room_column(x) and row == rim_row + 1
       :potted(_, cup) => expect column == cup.column and row == rim_row
     }
   }
@@ -174,7 +174,7 @@ test "marbles at rest are drawn where the model puts them" (
       here = marbles.filter(one => (one.place is :spilled(_)) == is_spilled)
       true_columns = here.map(one => {
         (:rolling(x, _) | :spilled(x)) = one.place else panic("it isn't at rest")
-        column_of(x)
+        room_column(x)
       })
 
       for i, column in model_columns(true_columns, is_spilled, plan.room) {
@@ -203,7 +203,7 @@ test "once the slope is fixed, ▾ is over the place where the marble comes down
   play_out(edit job, [], _ => {})
 
   (:potted(x, _) | :spilled(x)) = job.marbles[0].place else panic("it stayed on the shelf")
-  expect x * sign > 0 and aims == [middle_column + column_of(x)]
+  expect x * sign > 0 and aims == [middle_column + room_column(x)]
   expect columns_with(rows_of(job)[rim_row - 1], "▾").is_empty()
 }
 
@@ -258,7 +258,7 @@ test "each ▾ has the color of a marble that's going to land under it" {
     for column in columns_with(frame.text().lines()[rim_row - 1], "▾") {
       owner = loose.first_where(one => {
         one.fate(job.tilt, plan.room) is :potted(x, _) | :spilled(x)
-          and middle_column + column_of(x) == column
+          and middle_column + room_column(x) == column
           and color_of(one.kind) == colors[column]
       })
 

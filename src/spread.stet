@@ -1,5 +1,5 @@
 // Chooses where to draw the marbles that are at rest, so that none hides another.
-import ./marble { Marble, Room, column_of, per_column, room_reach, shelf_reach }
+import ./marble { Marble, Room, per_column, room_column, room_reach, shelf_reach }
 
 type Surface = shelf | floor
 data Spot { surface: Surface, column: Int }
@@ -66,8 +66,8 @@ spec fn is_well_placed(one: Marble, room: Room) -> Bool {
 // Where a marble is at rest, or none if it's moving or in a cup.
 fn spot_of(one: Marble) -> Spot? {
   match one.place {
-    :rolling(x, 0) => Spot { surface: :shelf, column: column_of(x) }
-    :spilled(x) => Spot { surface: :floor, column: column_of(x) }
+    :rolling(x, 0) => Spot { surface: :shelf, column: room_column(x) }
+    :spilled(x) => Spot { surface: :floor, column: room_column(x) }
     :rolling(_, _) | :falling(_) | :potted(_, _) => none
   }
 }

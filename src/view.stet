@@ -2,10 +2,10 @@
 import extra/term_ui as ui
 import extra/tui { Frame }
 import ./app { App, Mode }
+import ./banner
 import ./close_up
 import ./invoice
 import ./job { Job }
-import ./mark
 import ./menu
 import ./paint {
   bold, brass, centered, chalk, danger, degrees, ink, shadow, stage_columns, stage_rows,
@@ -87,7 +87,7 @@ fn draw_job(edit frame: Frame, current: Job, app: App) {
   goal = "Dare: leave it {degrees(plan.dare)} crooked"
   frame.put(stage_columns - 1 - goal.char_count(), 0, goal, ink(shadow))
   close_up.draw(edit frame, current)
-  mark.draw(edit frame, app.mode, current)
+  banner.draw(edit frame, app.mode, current)
   scene.draw(edit frame, current)
 
   if current.final_score() is some(score) {

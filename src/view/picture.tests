@@ -3,11 +3,11 @@ import system { FakeDisk, FakeLog }
 import ../bubble { Tilt }
 import ../job { Job, tilted, with_marbles }
 import ../lessons
-import ../marble { Kind, Marble, column_of, room_reach }
+import ../marble { Kind, Marble, room_column, room_reach }
 import ../plans { JobNumber, Plan }
 import ../playing { Column, Pile, Scatter, colors_of, columns_with, pile_at, play_out, scattered }
 import ./player {
-  Player, Playing, aims_in, down, hint_row, keys_row, left, mark_row, right, sights_in, waiting,
+  Player, Playing, aims_in, banner_row, down, hint_row, keys_row, left, right, sights_in, waiting,
   watch_on,
 }
 
@@ -184,7 +184,7 @@ fn model_landing(one: Marble, current: Job) -> Int? {
     later = later.after(current.tilt, current.plan.room)
   }
 
-  if later.place is :potted(x, _) | :spilled(x) { column_of(x) } else { none }
+  if later.place is :potted(x, _) | :spilled(x) { room_column(x) } else { none }
 }
 
 type Kinds = List<Kind> where it.size <= 3
@@ -226,7 +226,7 @@ test "in play and in a pause, each kind has a ▾ wherever it will land, unless 
 test "a lesson's pause doesn't hide a falling marble" {
   var player = Player.in_lesson(3, ticks: 120)
   expect player.marbles_seen() == 3 and player.air() == "○ 10"
-  expect player.screen().contains(watch_on) and player.mark().contains("Lesson")
+  expect player.screen().contains(watch_on) and player.banner().contains("Lesson")
 }
 
 test "my own game's pause doesn't hide a falling marble, or the hint" {
@@ -274,5 +274,5 @@ test "wherever the marbles are, a pause hides none of them, no ▾ and none of t
 
   (before, after) = (running.text(), paused.text())
   expect after.contains(if how == :lesson { watch_on } else { waiting })
-  for row in [mark_row, hint_row, keys_row] { expect after.lines()[row] == before.lines()[row] }
+  for row in [banner_row, hint_row, keys_row] { expect after.lines()[row] == before.lines()[row] }
 }

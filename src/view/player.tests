@@ -21,7 +21,7 @@ pub const escape = "\x1b"
 pub const waiting = "Waiting for you. Tap ← or →."
 pub const watch_on = "Paused. Press p to watch on."
 
-pub const mark_row = 6
+pub const banner_row = 6
 pub const hint_row = 22
 pub const keys_row = 23
 
@@ -98,7 +98,7 @@ pub fn Player.practiced() -> Player {
   player.wait(10)
   if each(true, false) { player.press("p") }
   player.press(right)
-  expect player.mark() == "Practice"
+  expect player.banner() == "Practice"
   expect player.hold_down(right) == 510 and player.job().strokes.size == 278
   expect player.screen().count("★") == 3 and player.screen().contains("Doesn't count")
   player
@@ -205,11 +205,11 @@ pub fn Player.screen_if_paused(edit self) -> Text {
   screen
 }
 
-// The screen, without the mark and the two lines at the bottom.
+// The screen, without the banner and the two lines at the bottom.
 pub fn Player.picture(edit self) -> Text {
   screen = @screen()
   rows = screen.lines()
-  (rows[..mark_row] + rows[mark_row + 1..hint_row]).join("\n")
+  (rows[..banner_row] + rows[banner_row + 1..hint_row]).join("\n")
 }
 
 // What the menu shows for a job, counting from 1.
@@ -217,7 +217,7 @@ pub fn Player.best(edit self, number: Int) -> Text {
   @screen().lines()[13 + number].words().list().last_items(4).join(" ")
 }
 
-pub fn Player.mark(edit self) -> Text { copy @screen().lines()[mark_row].trim() }
+pub fn Player.banner(edit self) -> Text { copy @screen().lines()[banner_row].trim() }
 
 pub fn Player.keys(edit self) -> Text { copy @screen().lines()[keys_row].trim() }
 

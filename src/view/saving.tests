@@ -96,11 +96,11 @@ test "a score that doesn't count still warns of a failed save, and doesn't try i
 }
 
 test "once a score has said that its save failed, the job that follows it doesn't" {
-  (key, number, mark) = each(("r", 5, ""), ("\r", 6, ""), ("v", 5, "Replay"))
+  (key, number, banner) = each(("r", 5, ""), ("\r", 6, ""), ("v", 5, "Replay"))
   var player = Player.unable_to_save()
   player.press("\r")
   expect player.screen().contains(" 222") and player.screen().contains("Not saved")
   player.press(key)
-  expect player.screen().contains("Job {number} of 6") and player.mark() == mark
+  expect player.screen().contains("Job {number} of 6") and player.banner() == banner
   expect player.job().ticks == 0 and not player.screen().contains("Not saved")
 }

@@ -26,7 +26,7 @@ test "u takes back 40 ticks and their surprise, and the game is saved and replay
   player.press("v")
   for _ in 0..258 {
     player.wait(1)
-    expect player.mark().starts_with("Replay")  // A stroke to the left would be before that.
+    expect player.banner().starts_with("Replay")  // A stroke to the left would be before that.
   }
 }
 
@@ -90,7 +90,7 @@ test "in practice, u goes back no further than r does, and it's still practice" 
   player.tap(left, times: 20, period: each(1, 0))
   for _ in 0..2 {
     player.tap("u", times: 1, period: 5)
-    expect player.picture() == after_ten and player.mark() == "Practice"
+    expect player.picture() == after_ten and player.banner() == "Practice"
   }
 
   expect player.hold_down(right) == 510 and player.screen().contains("Doesn't count")
@@ -125,7 +125,7 @@ test "u does nothing while I'm watching, paused or not" {
   var player = Player.at_menu()
   player.tap("l", times: 1, period: 20)
   player.tap("u", times: 1, period: 10)
-  expect player.job().ticks == 30 and player.mark().contains("Lesson")
+  expect player.job().ticks == 30 and player.banner().contains("Lesson")
   player.press("p")
   paused = player.screen()
   player.tap("u", times: 1, period: 5)

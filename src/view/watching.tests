@@ -20,7 +20,7 @@ test "b replays the selected job's game if it has one, and that doesn't count" {
 
   Fs.files.clear()  // A save would bring it back.
   player.press(up + each("b", "B"))
-  expect player.mark() == "Replay" and not player.screen().contains("Waiting for you")
+  expect player.banner() == "Replay" and not player.screen().contains("Waiting for you")
   expect player.ticks_to_screws() == 258 and player.wait_for_score() == 408
   expect player.screen().contains("Doesn't count") and Fs.files.is_empty()
 }
@@ -84,21 +84,21 @@ test "each watched stroke has its own arrow, for eight ticks" {
   var player = Player.new()
   player.tap(right, times: 1, period: 1)
   player.tap(left, times: 1, period: 1)
-  expect player.mark() == ""
+  expect player.banner() == ""
   _ = player.wait_for_score()
   player.press("v")
   for ticks in 1..=12 {
     player.wait(1)
     arrows = [if 2 <= ticks <= 9 { "←" } else { "" }, if ticks <= 8 { "→" } else { "" }]
-    expect player.mark().replace(" ", "") == arrows.join("Replay")
+    expect player.banner().replace(" ", "") == arrows.join("Replay")
   }
 }
 
 test "the last arrows go away after the screws" {
   var player = Player.watching(first_job_510)
-  expect player.ticks_to_screws() == 278 and player.mark().count("→") == 8
+  expect player.ticks_to_screws() == 278 and player.banner().count("→") == 8
   player.wait(8)
-  expect player.mark() == "Replay"
+  expect player.banner() == "Replay"
 }
 
 test "r starts a replay again at once, from its middle or its score" {
@@ -156,19 +156,19 @@ test "after the screws, a swimming key only ends a replay's pause" {
   player.press("p")
   expect player.screen().contains(watch_on)
   player.press(left)
-  expect player.mark().contains("Lesson") and not player.screen().contains(watch_on)
+  expect player.banner().contains("Lesson") and not player.screen().contains(watch_on)
 }
 
 test "each lesson ends with three stars, which don't count" {
   var player = Player.at_menu()
   for number in 1..=6 {
     player.press("l")
-    expect player.mark() == "Lesson" and player.screen().contains("Job {number} of 6")
+    expect player.banner() == "Lesson" and player.screen().contains("Job {number} of 6")
     _ = player.ticks_to_screws()
     player.press(left)
     _ = player.wait_for_score()
     player.tap(left, times: 1, period: 8)
-    expect player.mark() == "Lesson" and player.screen().count("★") == 3
+    expect player.banner() == "Lesson" and player.screen().count("★") == 3
     expect player.screen().contains("Doesn't count")
     player.press("m" + down)
   }
@@ -183,7 +183,7 @@ test "at a lesson's score, r shows the lesson again and v shows it as a replay" 
   ticks = player.ticks_to_screws()
   _ = player.wait_for_score()
   player.press(key)
-  expect player.mark() == expected and player.ticks_to_screws() == ticks
+  expect player.banner() == expected and player.ticks_to_screws() == ticks
 }
 
 test "the key that takes over is the next stroke, and the rest of the recording is dropped" {
@@ -196,7 +196,7 @@ test "the key that takes over is the next stroke, and the rest of the recording 
   for _ in 0..watched { expected.tick(:right) }
   expected.tick(:left)
   while expected.final_score() is none { expected.tick(none) }
-  expect is_same(player.job(), expected) and player.mark() == "Practice" and Fs.files.is_empty()
+  expect is_same(player.job(), expected) and player.banner() == "Practice" and Fs.files.is_empty()
 }
 
 test "r goes back to just before I took over, and practice never counts" {
@@ -208,7 +208,7 @@ test "r goes back to just before I took over, and practice never counts" {
     player.wait(5)
     expect player.picture() == watcher.picture().replace(watch_on, waiting)
     expect is_same(player.job(), watcher.job())
-    expect player.mark() == "Practice" and player.screen().contains("Waiting for you")
+    expect player.banner() == "Practice" and player.screen().contains("Waiting for you")
     player.tap(left, times: 3, period: 4)
   }
 
@@ -235,7 +235,7 @@ test "Enter at a practice's score starts the job afresh, and that game counts" {
 test "v replays a practice from the job's first tick, and that doesn't count either" {
   var player = Player.practiced()
   player.press("v")
-  expect player.mark() == "Replay" and player.ticks_to_screws() == 278
+  expect player.banner() == "Replay" and player.ticks_to_screws() == 278
   expect player.wait_for_score() == 510 and Fs.files["book"] == file_of([first_job_408])
 }
 

@@ -1,4 +1,4 @@
-// Draws the row under the level that says a game isn't my own, and shows a watched game's strokes.
+// Draws the banner under the level that says a game isn't my own, and a watched game's strokes.
 import extra/tui { Frame }
 import ./app { Mode }
 import ./job { Job }
@@ -6,8 +6,8 @@ import ./paint { bold, centered, chalk, spirit, stage_columns }
 
 const row = 6
 
-// Each stroke has its own arrow, which drifts away from the mark for this many ticks. So it's seen
-// even if the next tick's stroke goes the other way, and a run of strokes can be counted.
+// Each stroke has its own arrow, which drifts away from the banner for this many ticks. So it's
+// seen even if the next tick's stroke goes the other way, and a run of strokes can be counted.
 const arrow_ticks = 8
 
 // How many columns from the middle an arrow starts.
