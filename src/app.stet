@@ -23,7 +23,7 @@ pub type Showing = replay | lesson
 // A save is due from when a game is scored until it has been tried.
 pub type Saving = done | due | failed(SaveProblem)
 
-pub type SaveProblem = no_path | bad_line(number: Int) | file(FsError)
+pub type SaveProblem = no_path | bad_line(BadLine) | file(FsError)
 
 pub type App {
   pub readonly selected: JobNumber = 0,
@@ -53,13 +53,13 @@ pub type App {
 
   // A save takes in other windows' games. Apart from that, no job's best is changed by playing
   // another, and only a job whose screws are in changes the book, as it's scored.
-  claim every method except [save_if_due] {
+  claim every method except [save_if_due, save_if_failed] {
     every number in 0..job_count {
       number == old @selected or @book.best(number) == (old @book).best(number)
     }
   }
 
-  claim every method except [save_if_due] {
+  claim every method except [save_if_due, save_if_failed] {
     @book == old @book
       or (@job is some(current) and current.is_over())
       or ((old self).awaits_score() and not @awaits_score())
@@ -348,30 +348,34 @@ pub fn App.move_on(edit self) {
   }
 }
 
-// With no path, there's nowhere to keep the book, so saving fails.
 pub fn App.save_if_due(edit self, path: Path?) {
   claim if (old @saving) is not :due {
     book_file.save never called and @book == old @book and @saving == old @saving
   }
 
-  if @saving is not :due { return }
-  @saving = :failed(:no_path)
-  file = path else return
-  @book = book_file.save(file, @book) catch e {
-    @saving = match e {
-      BadLine(bad) => :failed(:bad_line(bad.number))
-      io.Error(why) => :failed(:file(why.reason))
-    }
-
-    return
-  }
-
-  @saving = :done
+  if @saving is :due { @saving = try_to_save(edit @book, path) }
 }
 
-// Calls for one more try, if the latest save failed.
-pub fn App.renew_failed_save(edit self) {
+// This is the last try as the program ends, once I've left my job.
+pub fn App.save_if_failed(edit self, path: Path?) {
   require @job is none
 
-  if @saving is :failed(_) { @saving = :due }
+  claim if (old @saving) is not :failed(_) {
+    book_file.save never called and @book == old @book and @saving == old @saving
+  }
+
+  if @saving is :failed(_) { @saving = try_to_save(edit @book, path) }
+}
+
+// Returns how the save went. If it worked, the book has also taken in the file's games.
+fn try_to_save(edit book: Book, path: Path?) -> Saving {
+  file = path else return :failed(:no_path)
+  book = book_file.save(file, book) catch e {
+    return match e {
+      BadLine(bad) => :failed(:bad_line(bad))
+      io.Error(why) => :failed(:file(why.reason))
+    }
+  }
+
+  :done
 }

@@ -24,6 +24,10 @@ pub type Book { records: List<Record?> }
 // The first bad line of a book, counting from 1.
 pub data BadLine { number: Int }
 
+pub BadLine is Shown {
+  fn text(self) -> LogLine { "line {@number} isn't a game" }
+}
+
 pub fn Book.new() -> Book {
   claim every number in 0..job_count { result.best(number) == Best { points: 0, stars: 0 } }
 

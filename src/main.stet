@@ -28,14 +28,13 @@ const time_to_stop = 3 * book_file.longest_wait
 fn save_at_end(edit app: App, book_path: Path?) {
   app.leave_job()
   app.save_if_due(book_path)
-  app.renew_failed_save()
-  app.save_if_due(book_path)
+  app.save_if_failed(book_path)
 }
 
 fn report_unsaved(problem: SaveProblem, book_path: Path?) {
   why: LogLine = match problem {
     :no_path => "there's no --book, and HOME isn't set"
-    :bad_line(number) => "line {number} isn't a game"
+    :bad_line(bad) => "{bad}"
     :file(reason) => "{reason}"
   }
 
@@ -88,7 +87,7 @@ pub fn main() -> u8 {
   if book_path is some(path) {
     book = book_file.load(path) catch e {
       return match e {
-        BadLine(bad) => io.report(1, "lying-bubble: {path}: line {bad.number} isn't a game")
+        BadLine(bad) => io.report(1, "lying-bubble: {path}: {bad}")
         io.Error(why) => io.report(1, "lying-bubble: can't read the book: {why}")
       }
     }
