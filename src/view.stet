@@ -1,4 +1,4 @@
-// What the screen shows, and what each key does.
+// Drives the game from the terminal: it reads the keys, runs the clock, saves the book and draws.
 import extra/term_ui as ui
 import ./app { App }
 import ./layout
@@ -9,25 +9,43 @@ pub const tick = 50ms
 // This runs again after every key or timer, so the state changes only in answer to one of those, or
 // to a tick that hasn't come in time.
 pub fn show(edit app: App, book_path: Path?, now: Moment) {
-  app.pause_if_late(now)  // This is first, so that it can't drop a key that was typed meanwhile.
+  ui.with_size((columns, rows) => {
+    stage_fits = columns >= stage_columns and rows >= stage_rows
+    update(edit app, book_path, now, stage_fits)
+    draw(app, stage_fits)
+  })
+}
+
+// The order matters. Lateness is first, so that its pause can't drop a key that was typed
+// meanwhile, and the late tick never comes. The save is last, since a key or a tick may bring a
+// score.
+fn update(edit app: App, book_path: Path?, now: Moment, stage_fits: Bool) {
+  app.pause_if_late(now)
+  read_keys(edit app)
+  run_clock(edit app, now, stage_fits)
+  app.save_if_due(book_path)
+}
+
+fn draw(app: App, stage_fits: Bool) {
+  if stage_fits {
+    ui.canvas((edit frame) => layout.draw(edit frame, app))
+  } else {
+    ui.text("Make the terminal at least {stage_columns} by {stage_rows}, or press q to quit.")
+  }
+}
+
+fn run_clock(edit app: App, now: Moment, stage_fits: Bool) {
+  // The carpenter doesn't go on with a job that the player can't see.
+  if app.is_running and ui.every("tick", tick) {
+    if stage_fits { app.tick() } else { app.pause() }
+  }
+
+  app.expect_tick(now + tick)
+}
+
+fn read_keys(edit app: App) {
   if app.job is none { menu_keys(edit app) } else { job_keys(edit app) }
   if is_typed('q') { ui.quit() }
-  ui.with_size((columns, rows) => {
-    fits = columns >= stage_columns and rows >= stage_rows
-
-    // The carpenter doesn't go on with a job that the player can't see.
-    if app.is_running and ui.every("tick", tick) {
-      if fits { app.tick() } else { app.pause() }
-    }
-
-    app.expect_tick(now + tick)
-    app.save_if_due(book_path)  // A tick or a key may just have brought the score.
-    if fits {
-      ui.canvas((edit frame) => layout.draw(edit frame, app))
-    } else {
-      ui.text("Make the terminal at least {stage_columns} by {stage_rows}, or press q to quit.")
-    }
-  })
 }
 
 fn menu_keys(edit app: App) {
