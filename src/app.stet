@@ -32,8 +32,14 @@ pub type App {
   pub readonly mode: Mode = :own,
   pub readonly book: Book,
   pub readonly saving: Saving = :done,
-  pub readonly follows_unseen_score: Bool = false,  // Starting this job scored the game before it.
-  stroke: Side? = none,                             // the latest key since the last tick
+  stroke: Side? = none,  // the latest key since the last tick
+
+  // Whether this job has to say "Not saved" while it's under way. That's so if starting it scored
+  // the game before, since then no score or menu was shown that could say it.
+  warns_in_play: Bool = false,
+
+  // When a running job's next tick should come. If that's long past, the terminal has been frozen,
+  // and the job pauses. It's none from each tick or pause until expect_tick sets it again.
   tick_due: Moment? = none,
 }
   // Only a job that's running toward its score can be late.
@@ -114,18 +120,17 @@ pub fn App.move_selection(edit self, by: Int) {
   @selected = (@selected + by).floor_mod(job_count)
 }
 
-// Starts the selected job afresh, as my own game.
-pub fn App.start(edit self) {
-  is_unseen = @awaits_score()
+// Scores any game whose screws are in, and then starts the selected job afresh, as my own game.
+pub fn App.score_and_start(edit self) {
+  @warns_in_play = @awaits_score()
   @skip_to_score()
-  @follows_unseen_score = is_unseen
   @job = Job.new(plans.all[@selected])
   @mode = :own
   @pause()
 }
 
 fn App.watch(edit self, showing: Showing, take recording: List<Side?>) {
-  @start()
+  @score_and_start()
   @mode = :watching(showing, recording)
   @is_running = true
 }
@@ -158,7 +163,7 @@ pub fn App.retry(edit self) {
   claim if @mode is :practice(from) { @job == from and not @is_running and @stroke is none }
 
   match @mode {
-    :own => @start()
+    :own => @score_and_start()
     :watching(showing, recording) => @watch(showing, recording)
     :practice(from) => {
       moment = copy from
@@ -207,7 +212,8 @@ pub fn App.undo(edit self) {
   @job = earlier
 }
 
-pub fn App.leave_job(edit self) {
+// Scores any game whose screws are in, and then goes back to the menu.
+pub fn App.score_and_leave(edit self) {
   @skip_to_score()
   @pause()
   @job = none
@@ -246,6 +252,7 @@ pub fn App.expect_tick(edit self, due: Moment) {
   }
 }
 
+// Pauses a job whose next tick is overdue, so that it doesn't go on behind a frozen terminal.
 pub fn App.pause_if_late(edit self, now: Moment) {
   claim @job == old @job and @mode == old @mode
 
@@ -338,14 +345,19 @@ pub fn App.move_on(edit self) {
   if @job?.final_score() is none {
     @skip_to_score()
   } else if @mode is not :own {
-    @start()
+    @score_and_start()
   } else {
-    @leave_job()
+    @score_and_leave()
     if @selected + 1 < job_count {
       @selected += 1
-      @start()
+      @score_and_start()
     }
   }
+}
+
+// Whether the screen has to say "Not saved". After a failed save, the menu and a score always do.
+pub fn App.needs_save_warning(self) -> Bool {
+  @saving is :failed(_) and (@job is none or @job?.final_score() is not none or @warns_in_play)
 }
 
 pub fn App.save_if_due(edit self, path: Path?) {

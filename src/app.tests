@@ -8,7 +8,7 @@ pub fn with_job(app: App, job: Job) -> App { App { ..app, job } }
 
 // Plays the selected job by hovering at `place` for a while, and then at the center.
 fn App.play(edit self, place: Int, ticks: Int) -> Best {
-  @start()
+  @score_and_start()
   var played = 0
   loop {
     current = @job else panic("the menu is showing")
@@ -29,7 +29,7 @@ test "each job's best score is kept under its own number" {
     expected[number] = app.play(300, 60)
     expect expected[number].points > 0
       and List.filled_by(job_count, i => app.book.best(i)) == expected
-    app.leave_job()
+    app.score_and_leave()
     app.move_selection(1)
   }
 }
@@ -47,7 +47,7 @@ test "the best points and the most stars may come from different tries" {
 
 test "only the last key in a tick makes a stroke, and it makes only one" {
   var app = App.new(), expected = Job.new(plans.all[0])
-  app.start()
+  app.score_and_start()
   app.swim(:right)
   app.swim(:left)
   app.tick()
@@ -59,9 +59,9 @@ test "only the last key in a tick makes a stroke, and it makes only one" {
 
 test "a stroke isn't carried over a pause, or into the next try" {
   var app = App.new()
-  app.start()
+  app.score_and_start()
   app.swim(:right)
-  if each(true, false) { app.toggle_pause() } else { app.start() }
+  if each(true, false) { app.toggle_pause() } else { app.score_and_start() }
   app.toggle_pause()
   app.tick()
   expect app.is_running and app.job?.bubble.position == 0
@@ -79,7 +79,7 @@ test "undoing matches a model that keeps every moment, in my own game and in pra
 ) {
   var app = App.new()
   app.move_selection(number)
-  app.start()
+  app.score_and_start()
   if watched is some(ticks) {
     app.watch_lesson()
     for _ in 0..ticks { app.tick() }

@@ -61,7 +61,7 @@ fn draw_score_footer(edit frame: Frame, app: App) {
 }
 
 fn draw_floor_messages(edit frame: Frame, app: App) {
-  if app.follows_unseen_score { draw_save_warning(edit frame, floor_row, app) }
+  draw_save_warning(edit frame, floor_row, app)
   if not app.is_running {
     centered(edit frame, floor_row, " {pause_message(app.mode)} ", bold(brass))
   }
@@ -79,7 +79,7 @@ fn draw_play_footer(edit frame: Frame, job: Job, mode: Mode) {
 }
 
 fn draw_save_warning(edit frame: Frame, row: Int, app: App) {
-  if app.saving is :failed(_) { frame.put(0, row, " Not saved ", bold(danger)) }
+  if app.needs_save_warning() { frame.put(0, row, " Not saved ", bold(danger)) }
 }
 
 table pause_message(mode: Mode) -> Str {

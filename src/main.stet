@@ -26,7 +26,7 @@ const time_to_stop = 3 * book_file.longest_wait
 
 // Keeps a game whose screws are in, and gives a save that has failed one more try.
 fn save_at_end(edit app: App, book_path: Path?) {
-  app.leave_job()
+  app.score_and_leave()
   app.save_if_due(book_path)
   app.save_if_failed(book_path)
 }

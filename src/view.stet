@@ -51,7 +51,7 @@ fn read_keys(edit app: App) {
 fn menu_keys(edit app: App) {
   if ui.is_pressed(:up) or is_typed('w') { app.move_selection(-1) }
   if ui.is_pressed(:down) or is_typed('s') { app.move_selection(1) }
-  if ui.is_pressed(:enter) { app.start() }
+  if ui.is_pressed(:enter) { app.score_and_start() }
   if is_typed('b') { app.replay_best() }
   if is_typed('l') { app.watch_lesson() }
 }
@@ -64,7 +64,7 @@ fn job_keys(edit app: App) {
   if is_typed('u') { app.undo() }
   if is_typed('r') { app.retry() }
   if is_typed('v') { app.replay_last() }
-  if is_typed('m') or ui.is_pressed(:escape) { app.leave_job() }
+  if is_typed('m') or ui.is_pressed(:escape) { app.score_and_leave() }
 }
 
 // Caps Lock makes no difference.

@@ -3,7 +3,7 @@ import /src/app { App }
 
 fn main() {
   var app = App.new()
-  app.start()
+  app.score_and_start()
   for ticks in 0..72_000 {
     if ticks % 40 < 10 { app.swim(:right) }
     app.tick()
