@@ -8,6 +8,7 @@ import ./game
 import ./job { Job }
 import ./lessons
 import ./plans { JobNumber, job_count }
+import ./score { Score }
 
 const undo_ticks = 40
 const max_lateness = 250ms
@@ -76,14 +77,12 @@ pub type App {
   claim every method except [undo] {
     if (old self).awaits_score() and (old @job) is some(was) {
       (@awaits_score() and @job is some(current) and current.strokes == was.strokes)
-        or (@saving is :due and counts(@book, old @selected, was))
+        or @has_counted_game(old self)
     }
   }
 
   // Watching and practice never change the book, or call for a save.
-  claim every method except [save_if_due] {
-    (old @mode) is :own or (@book == old @book and @saving == old @saving)
-  }
+  claim every method except [save_if_due] { (old @mode) is :own or @has_same_book(old self) }
 
   // A game that's under way is my own only if it was already, so it has been since its first tick.
   // Only undo takes it back, and that leaves the mode alone.
@@ -98,13 +97,24 @@ fn App.awaits_score(self) -> Bool {
   @mode is :own and @job is some(current) and current.is_fixed() and current.final_score() is none
 }
 
-// Whether the book has at least the points and the stars that this job's game ends with.
-spec fn counts(book: Book, number: JobNumber, fixed: Job) -> Bool {
-  any ended: Job {
-    fixed.is_moment_of(ended)
-      and ended.final_score() is some(score)
-      and book.best(number).points >= score.points()
-      and book.best(number).stars >= score.stars().count(is_earned => is_earned)
+// Whether the job that was selected earlier has earned this score since: it has the better points
+// and the more stars, and a save is due.
+spec fn App.has_earned(self, score: Score, earlier: App) -> Bool {
+  (was, now) = (earlier.book.best(earlier.selected), @book.best(earlier.selected))
+  now.points == max(was.points, score.points())
+    and now.stars == max(was.stars, score.stars().count(is_earned => is_earned))
+    and @saving is :due
+}
+
+// Whether the book is as it was earlier, and so is the state of its save.
+spec fn App.has_same_book(self, earlier: App) -> Bool {
+  @book == earlier.book and @saving == earlier.saving
+}
+
+// Whether the game that was under way earlier has earned the score that it ends with.
+spec fn App.has_counted_game(self, earlier: App) -> Bool {
+  earlier.job is some(fixed) and any ended: Job {
+    fixed.is_moment_of(ended) and ended.final_score() is some(score) and @has_earned(score, earlier)
   }
 }
 
@@ -176,7 +186,7 @@ pub fn App.retry(edit self) {
 // Takes back my last ticks, and waits. While I'm watching, or at a score, this does nothing.
 pub fn App.undo(edit self) {
   claim @mode == old @mode and @selected == old @selected
-  claim @book == old @book and @saving == old @saving
+  claim @has_same_book(old self)
 
   // It goes back as far as it can, within 40 ticks and not past the start of a practice.
   claim if (old @job) is some(was) and not was.is_over() and @mode is not :watching(_, _) {
@@ -271,15 +281,12 @@ fn next_stroke(job: Job, mode: Mode, key: Side?) -> Side? {
 
 pub fn App.tick(edit self) {
   // The tick that finishes a job keeps the better points and the more stars. Others earn nothing.
-  spec was = (old @book).best(old @selected)
   spec could_earn = (old @mode) is :own and (old @job) is some(earlier) and not earlier.is_over()
   claim @selected == old @selected and @mode == old @mode
   claim if could_earn and @job is some(current) and current.final_score() is some(score) {
-    @book.best(@selected).points == max(was.points, score.points())
-      and @book.best(@selected).stars == max(was.stars, score.stars().count(is_earned => is_earned))
-      and @saving is :due
+    @has_earned(score, old self)
   } else {
-    @book == old @book and @saving == old @saving
+    @has_same_book(old self)
   }
 
   // Until the screws, a tick is one move of the bubble, by one stroke, and one reading. The stroke
@@ -310,20 +317,15 @@ pub fn App.tick(edit self) {
 // Whether my game has gone on from there, and has earned exactly its score if it has one by now.
 // If there was no such game, the book is as it was.
 spec fn App.has_kept_score_since(self, earlier: App) -> Bool {
-  is_unchanged = @book == earlier.book and @saving == earlier.saving
-  if not earlier.awaits_score() { return is_unchanged and not @awaits_score() }
-  was = earlier.book.best(@selected)
+  if not earlier.awaits_score() { return @has_same_book(earlier) and not @awaits_score() }
   earlier.job is some(fixed)
     and @job is some(current)
     and fixed.is_moment_of(current)
     and current.is_fixed()
     and if current.final_score() is some(score) {
-      @book.best(@selected).points == max(was.points, score.points())
-        and @book.best(@selected).stars
-          == max(was.stars, score.stars().count(is_earned => is_earned))
-        and @saving is :due
+      @has_earned(score, earlier)
     } else {
-      is_unchanged
+      @has_same_book(earlier)
     }
 }
 
@@ -361,9 +363,7 @@ pub fn App.needs_save_warning(self) -> Bool {
 }
 
 pub fn App.save_if_due(edit self, path: Path?) {
-  claim if (old @saving) is not :due {
-    book_file.save never called and @book == old @book and @saving == old @saving
-  }
+  claim if (old @saving) is not :due { book_file.save never called and @has_same_book(old self) }
 
   if @saving is :due { @saving = try_to_save(edit @book, path) }
 }
@@ -373,7 +373,7 @@ pub fn App.save_if_failed(edit self, path: Path?) {
   require @job is none
 
   claim if (old @saving) is not :failed(_) {
-    book_file.save never called and @book == old @book and @saving == old @saving
+    book_file.save never called and @has_same_book(old self)
   }
 
   if @saving is :failed(_) { @saving = try_to_save(edit @book, path) }
