@@ -5,6 +5,19 @@ import ./player { Player, down, left, right, up }
 
 with Fs, Disk, FileInfo, FileControl = FakeDisk.new(), Log = FakeLog.new()
 
+test "the first game in README.md goes as it says" {
+  var player = Player.new()
+  player.tap(right, times: 1, period: 60)
+  expect player.screen().contains("60/60 centered ticks")
+  expect player.screen().contains("Score                              0")
+
+  player.press("ml")
+  player.wait(200)
+  expect player.screen().contains("★ 4.9° crooked (dare 4.0°)          98")
+  expect player.screen().contains("Score                            498")
+  expect player.screen().contains("Doesn't count")
+}
+
 test "the screws go in at the tick that the screen says" {
   var player = Player.new()
   player.press(right)
