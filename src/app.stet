@@ -118,10 +118,25 @@ spec fn App.has_counted_game(self, earlier: App) -> Bool {
   }
 }
 
+// Whether my game has gone on from there, and has earned exactly its score if it has one by now.
+// If there was no such game, the book is as it was.
+spec fn App.has_kept_score_since(self, earlier: App) -> Bool {
+  if not earlier.awaits_score() { return @has_same_book(earlier) and not @awaits_score() }
+  earlier.job is some(fixed)
+    and @job is some(current)
+    and fixed.is_moment_of(current)
+    and current.is_fixed()
+    and if current.final_score() is some(score) {
+      @has_earned(score, earlier)
+    } else {
+      @has_same_book(earlier)
+    }
+}
+
 pub fn App.new(take book: Book = Book.new()) -> App {
   claim result.book == old book
 
-  App { book: book }
+  App { book }
 }
 
 pub fn App.move_selection(edit self, by: Int) {
@@ -314,22 +329,8 @@ pub fn App.tick(edit self) {
   }
 }
 
-// Whether my game has gone on from there, and has earned exactly its score if it has one by now.
-// If there was no such game, the book is as it was.
-spec fn App.has_kept_score_since(self, earlier: App) -> Bool {
-  if not earlier.awaits_score() { return @has_same_book(earlier) and not @awaits_score() }
-  earlier.job is some(fixed)
-    and @job is some(current)
-    and fixed.is_moment_of(current)
-    and current.is_fixed()
-    and if current.final_score() is some(score) {
-      @has_earned(score, earlier)
-    } else {
-      @has_same_book(earlier)
-    }
-}
-
-// Before the screws, this does nothing.
+// Ticks until the marbles stop, which puts my own game in the book. Before the screws, this does
+// nothing.
 fn App.skip_to_score(edit self) {
   claim @selected == old @selected and @mode == old @mode
   claim @has_kept_score_since(old self) and not @awaits_score()
